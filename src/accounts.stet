@@ -1,0 +1,35 @@
+// Admins add accounts, and hand out their tokens.
+import error
+import json { Json }
+import sql { Row }
+import server/auth
+import server/db { Tx }
+import server/http { Created }
+import server/verbs { Verbs }
+import ./access { Admin, Role }
+import ./network { Name }
+
+pub fn add_routes(edit router: http.Router<Text>) {
+  router.change("POST /accounts", add_account)
+  router.change("POST /accounts/:id/token", replace_token)
+}
+
+data NewAccount is Json { name: Name, role: Role }
+data Added is Json, Row { id: Int }
+
+fn add_account(admin: Admin, edit tx: Tx, new: NewAccount) -> Created<Added> {
+  added = tx.execute_one<Added>("""
+    insert into {access.accounts(admin)} (name, role) values ({new.name}, {new.role})
+    on conflict (name) do nothing returning *
+    """)
+    else fail error.conflict("Another account has that name.", code: "name_taken")
+
+  Created(added)
+}
+
+// The account's last token stops working.
+fn replace_token(admin: Admin, edit tx: Tx, id: Int) -> http.Response {
+  token = auth.new_token()
+  tx.must_change("update {access.accounts(admin)} set token_hash = {token.hash} where id = {id}")
+  http.json_with_token(201, "token", token)
+}

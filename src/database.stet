@@ -1,0 +1,36 @@
+// The tables.
+import server/db
+
+pub type Migrations {}
+
+// At startup the server runs any of these that it hasn't run before. To change a table, add a step
+// at the end, and never edit one that has run.
+pub Migrations is db.Schema {
+  steps = [
+    // Another app has another id, so neither starts on the other's database.
+    db.app_id("e0b82d5df3dd49d4"),
+    db.step(
+      "create_account",
+      """
+        create table account (
+          id bigserial primary key,
+          name text not null unique,
+          role text not null,
+          token_hash bytea unique);
+        insert into account (name, role) values ('admin', 'admin')
+        """,
+    ),
+    db.step(
+      "create_satellite",
+      """
+        create table satellite (
+          id bigserial primary key,
+          name text not null unique,
+          bands text[] not null check (cardinality(bands) > 0),
+          azimuth numeric(5, 2) not null check (azimuth between 0 and 360),
+          elevation numeric(4, 2) not null check (elevation between 0 and 90),
+          spare_kbps bigint not null check (spare_kbps >= 0))
+        """,
+    ),
+  ]
+}

@@ -1,0 +1,28 @@
+// What the operator knows about its network. A value is checked against its type as it's read.
+import json { Json }
+import sql { Row }
+import ./sky { Azimuth, Elevation }
+
+pub type Name = Text
+  where 1 <= it.char_count() <= 100 and not it.is_blank(),
+    "must have 1 to 100 characters, and not be blank"
+
+pub type Band = l | s | c | x | ku | ka
+pub Band is Json
+pub Band is Row
+
+pub type Bands = Set<Band> where not it.is_empty(), "must have at least one band"
+
+const max_kbps = 1_000_000_000
+
+pub type Kbps = Int where 0 <= it <= max_kbps
+
+// All of a satellite's bands draw on the same spare capacity.
+pub data Satellite is Json, Row {
+  id: Int,
+  name: Name,
+  bands: Bands,
+  azimuth: Azimuth,
+  elevation: Elevation,
+  spare_kbps: Kbps,
+}
