@@ -5,7 +5,7 @@ import json { Json }
 import keys
 import sql { Row }
 import server/auth
-import server/http { Staff }
+import server/http { SignedIn, Staff }
 import server/tables
 import server/verbs
 
@@ -59,6 +59,8 @@ pub fn accounts(admin: Admin) -> sql.Writable<Accounts, sql.Everyone> {
 
 pub type Satellites {}
 Satellites is tables.Shared { name = "satellite" }
+
+pub fn satellites(_: SignedIn<Text>) -> sql.Rows<Satellites> { Satellites.rows().read_only() }
 
 pub fn satellites_to_edit(_: Engineer) -> sql.Writable<Satellites, sql.Everyone> {
   Satellites.rows()

@@ -1,6 +1,8 @@
 // These tests run the real server beside an empty database, on a simulated network and clock.
 import json
 import keys { FakeKeys }
+import sql
+import tasks
 import server/db { Schema }
 import server/scenarios { Reply, TestClient, anonymous, as_user }
 import server/test_db
@@ -86,5 +88,37 @@ test "a satellite with an impossible value is refused" {
       reply = admin().post("/satellites", body)
       expect reply.status() == 400 and reply.text_at("field") == field
     }
+  })
+}
+
+test "a satellite is listed, changed and removed" {
+  with_server(() => {
+    ian = add_person("ian", :installer)
+    for name in ["East", "West"] { _ = admin().post("/satellites", satellite_json(name)) }
+    expect ian.get("/satellites").text_at("items.1.name") == "West"
+
+    changed = admin().patch("/satellites/1", `{"spare_kbps": 0, "bands": ["ka"]}`)
+    expect changed.body
+      == `{"id":1,"name":"East","bands":["ka"],"azimuth":90.00,"elevation":30.00,"spare_kbps":0}`
+    expect admin().patch("/satellites/1", `{"name": "West"}`).status() == 409
+    expect admin().patch("/satellites/1", `{"elevation": 91}`).status() == 400
+    expect admin().patch("/satellites/3", `{"elevation": 9}`).status() == 404
+    expect ian.get("/satellites/1").body == changed.body
+
+    expect admin().delete("/satellites/1").status() == 204
+    expect ian.get("/satellites/1").status() == 404
+  })
+}
+
+test "when engineers race for the last of 50 places, one gets it" {
+  nearly_full: Sql = """
+    insert into satellite (name, bands, azimuth, elevation, spare_kbps)
+    select n::text, array['ku'], 0, 30, 0 from generate_series(1, 49) n
+    """
+  test_db.run(main, database.Migrations.steps, inserts: [nearly_full], () => {
+    statuses =
+      tasks.map_index(3, i => admin().post("/satellites", satellite_json("New {i}")).status())
+    expect statuses.sorted() == [201, 409, 409]
+    expect admin().get("/satellites").int_at("items.size") == 50
   })
 }

@@ -1,18 +1,36 @@
 // The routes by which engineers enter satellites.
 import error
 import json { Json }
-import server/db { Tx }
-import server/http { Created }
+import sql { Row }
+import server/db { Page, Tx }
+import server/http { Created, SignedIn }
+import server/owned
+import server/row
 import server/verbs { Verbs }
 import ./access { Engineer }
 import ./network { Bands, Kbps, Name, Satellite }
 import ./sky { Azimuth, Elevation }
 
+// A plan compares every site with every satellite, so this bounds its work.
+const max_satellites = 50
+
 pub fn add_routes(edit router: http.Router<Text>) {
+  router.read("GET /satellites", list_satellites)
+  router.read("GET /satellites/:id", show_satellite)
   router.change("POST /satellites", add_satellite)
+  router.change("PATCH /satellites/:id", change_satellite)
+  router.change("DELETE /satellites/:id", remove_satellite)
 }
 
-data Details is Json {
+fn list_satellites(caller: SignedIn<Text>, paging: owned.Wanted<100>) -> Page<Satellite> {
+  db.page<Satellite>(access.satellites(caller), "id", paging.page())
+}
+
+fn show_satellite(caller: SignedIn<Text>, id: Int) -> Satellite {
+  error.found(db.find<Satellite>(access.satellites(caller), id))
+}
+
+data Details is Json, Row {
   name: Name,
   bands: Bands,
   azimuth: Azimuth,
@@ -21,12 +39,35 @@ data Details is Json {
 }
 
 fn add_satellite(engineer: Engineer, edit tx: Tx, new: Details) -> Created<Satellite> {
+  satellites = access.satellites_to_edit(engineer)
+  if row.required(tx.one<Int>("select count(*) from {satellites}")) >= max_satellites {
+    fail error.conflict("There's no room for another satellite.", code: "over_quota")
+  }
+
   added = tx.execute_one<Satellite>("""
-    insert into {access.satellites_to_edit(engineer)} (name, bands, azimuth, elevation, spare_kbps)
+    insert into {satellites} (name, bands, azimuth, elevation, spare_kbps)
     values ({new.name}, {new.bands}::text[], {new.azimuth}, {new.elevation}, {new.spare_kbps})
     on conflict (name) do nothing returning *
     """)
     else fail error.conflict("Another satellite has that name.", code: "name_taken")
 
   Created(added)
+}
+
+data Editable is Row { id: Int, details: Details }
+
+fn change_satellite(
+  engineer: Engineer,
+  edit tx: Tx,
+  id: Int,
+  patch: http.Patch<Details>,
+) -> Satellite {
+  satellites = access.satellites_to_edit(engineer)
+  before = error.found(tx.find<Editable>(satellites, id))
+  tx.save(satellites, before, Editable { id, details: patch.applied_to(before.details) })
+  row.required(tx.find<Satellite>(satellites, id))
+}
+
+fn remove_satellite(engineer: Engineer, edit tx: Tx, id: Int) {
+  tx.must_change("delete from {access.satellites_to_edit(engineer)} where id = {id}")
 }
