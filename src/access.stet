@@ -65,3 +65,10 @@ pub fn satellites(_: SignedIn<Text>) -> sql.Rows<Satellites> { Satellites.rows()
 pub fn satellites_to_edit(_: Engineer) -> sql.Writable<Satellites, sql.Everyone> {
   Satellites.rows()
 }
+
+pub type Sites {}
+Sites is tables.Shared { name = "site" }
+
+pub fn sites(_: SignedIn<Text>) -> sql.Rows<Sites> { Sites.rows().read_only() }
+
+pub fn sites_to_edit(_: Engineer) -> sql.Writable<Sites, sql.Everyone> { Sites.rows() }

@@ -32,5 +32,17 @@ pub Migrations is db.Schema {
           spare_kbps bigint not null check (spare_kbps >= 0))
         """,
     ),
+    db.step(
+      "create_site",
+      """
+        create table site (
+          id bigserial primary key,
+          name text not null unique,
+          satellite_id bigint not null references satellite,
+          priority text not null check (priority in ('critical', 'high', 'normal')),
+          needed_kbps bigint not null check (needed_kbps > 0));
+        create index site_by_satellite on site (satellite_id)
+        """,
+    ),
   ]
 }

@@ -12,6 +12,7 @@ import ./access { Role }
 import ./accounts
 import ./database
 import ./satellites
+import ./sites
 
 fn add_routes(edit router: http.Router<Text>) {
   // Names are unique, so a request that's sent twice can't add anything twice.
@@ -19,6 +20,7 @@ fn add_routes(edit router: http.Router<Text>) {
 
   accounts.add_routes(edit router)
   satellites.add_routes(edit router)
+  sites.add_routes(edit router)
   router.health("/healthz", () => true)
 }
 

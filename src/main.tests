@@ -43,6 +43,23 @@ fn satellite_json(
     """
 }
 
+fn site_json(
+  name: Str,
+  priority: Str = "normal",
+  needed_kbps: Int = 100,
+  satellite_id: Int = 1,
+) -> Text {
+  json.object()
+    .put("name", name)
+    .put("satellite_id", satellite_id)
+    .put("priority", priority)
+    .put("needed_kbps", needed_kbps)
+    .finish()
+}
+
+// Returns the id of what was added.
+fn add(path: Str, body: Str) -> Int { admin().post(path, body).int_at("id") }
+
 // ## Accounts
 
 test "only admins hand out tokens, and a new token ends the last one" {
@@ -120,5 +137,60 @@ test "when engineers race for the last of 50 places, one gets it" {
       tasks.map_index(3, i => admin().post("/satellites", satellite_json("New {i}")).status())
     expect statuses.sorted() == [201, 409, 409]
     expect admin().get("/satellites").int_at("items.size") == 50
+  })
+}
+
+// ## Sites
+
+test "a site is added, listed, changed and removed" {
+  with_server(() => {
+    ian = add_person("ian", :installer)
+    _ = add("/satellites", satellite_json("Main"))
+    added = admin().post("/sites", site_json("Sa'anapu"))
+    expect added.status() == 201
+    expect added.body
+      == `{"id":1,"name":"Sa'anapu","satellite_id":1,"priority":"normal","needed_kbps":100}`
+    expect ian.get("/sites").json_at("items.0") == added.body
+
+    expect admin().patch("/sites/1", `{"priority": "critical"}`).text_at("priority") == "critical"
+    expect ian.get("/sites/1").text_at("priority") == "critical"
+
+    expect admin().delete("/satellites/1").text_at("code") == "in_use"
+    expect admin().delete("/sites/1").status() == 204
+    expect ian.get("/sites/1").status() == 404
+    expect admin().delete("/satellites/1").status() == 204
+  })
+}
+
+test "a site with an impossible value or a used name is refused" {
+  with_server(() => {
+    _ = add("/satellites", satellite_json("Main"))
+    id = add("/sites", site_json("Lalomanu"))
+    expect admin().post("/sites", site_json("Lalomanu")).text_at("code") == "name_taken"
+
+    for (field, body) in [
+      ("priority", site_json("A", priority: "urgent")),
+      ("needed_kbps", site_json("A", needed_kbps: 0)),
+      ("satellite_id", site_json("A", satellite_id: 2)),
+    ] {
+      for reply in [admin().post("/sites", body), admin().patch("/sites/{id}", body)] {
+        expect reply.status() == 400 and reply.text_at("field") == field
+      }
+    }
+  })
+}
+
+test "a satellite can't be removed while a site is being added to it" {
+  with_server(() => {
+    id = add("/satellites", satellite_json("Main"))
+    statuses = tasks.map_index(2, i => {
+      if i == 0 {
+        return admin().post("/sites", site_json("Lalomanu")).status()
+      }
+
+      admin().delete("/satellites/{id}").status()
+    })
+
+    expect statuses == [201, 409] or statuses == [400, 204]
   })
 }

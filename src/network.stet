@@ -26,3 +26,19 @@ pub data Satellite is Json, Row {
   elevation: Elevation,
   spare_kbps: Kbps,
 }
+
+// In the order that capacity is given out.
+pub type Priority = critical | high | normal
+pub Priority is Json
+pub Priority is Row
+
+pub type NeededKbps = Kbps where it > 0
+
+// One dish, which now uses the satellite `satellite_id`.
+pub data Site is Json, Row {
+  id: Int,
+  name: Name,
+  satellite_id: Int,
+  priority: Priority,
+  needed_kbps: NeededKbps,
+}

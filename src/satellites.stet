@@ -69,5 +69,10 @@ fn change_satellite(
 }
 
 fn remove_satellite(engineer: Engineer, edit tx: Tx, id: Int) {
+  sites = access.sites(engineer.caller)
+  if tx.one<Int>("select id from {sites} where satellite_id = {id} limit 1") is not none {
+    fail error.conflict("Sites still use that satellite.", code: "in_use")
+  }
+
   tx.must_change("delete from {access.satellites_to_edit(engineer)} where id = {id}")
 }
