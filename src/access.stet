@@ -72,3 +72,9 @@ Sites is tables.Shared { name = "site" }
 pub fn sites(_: SignedIn<Text>) -> sql.Rows<Sites> { Sites.rows().read_only() }
 
 pub fn sites_to_edit(_: Engineer) -> sql.Writable<Sites, sql.Everyone> { Sites.rows() }
+
+pub type Surveys {}
+Surveys is tables.Shared { name = "survey" }
+
+// Every role may record a survey.
+pub fn surveys(_: SignedIn<Text>) -> sql.Writable<Surveys, sql.Everyone> { Surveys.rows() }

@@ -44,5 +44,14 @@ pub Migrations is db.Schema {
         create index site_by_satellite on site (satellite_id)
         """,
     ),
+    // A survey is only ever read or replaced whole, so its arcs don't have rows of their own.
+    db.step(
+      "create_survey",
+      """
+        create table survey (
+          site_id bigint primary key references site on delete cascade,
+          findings jsonb not null)
+        """,
+    ),
   ]
 }

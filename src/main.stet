@@ -13,6 +13,7 @@ import ./accounts
 import ./database
 import ./satellites
 import ./sites
+import ./surveys
 
 fn add_routes(edit router: http.Router<Text>) {
   // Names are unique, so a request that's sent twice can't add anything twice.
@@ -21,6 +22,7 @@ fn add_routes(edit router: http.Router<Text>) {
   accounts.add_routes(edit router)
   satellites.add_routes(edit router)
   sites.add_routes(edit router)
+  surveys.add_routes(edit router)
   router.health("/healthz", () => true)
 }
 
@@ -34,7 +36,8 @@ fn main() {
     fail config.invalid("ADMIN_TOKEN", "it's under 16 bytes, so it could be guessed")
   }
 
-  http_config = http.Config { max_body: 65_536, staff_role: Int(Role.admin) }
+  // The largest body is a survey, which fits even if it's indented.
+  http_config = http.Config { max_body: 256 << 10, staff_role: Int(Role.admin) }
 
   // Check the settings first, since a migration can't be undone.
   http_config.validate(host)

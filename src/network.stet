@@ -1,7 +1,7 @@
 // What the operator knows about its network. A value is checked against its type as it's read.
 import json { Json }
 import sql { Row }
-import ./sky { Azimuth, Elevation }
+import ./sky { Arc, Azimuth, Elevation }
 
 pub type Name = Text
   where 1 <= it.char_count() <= 100 and not it.is_blank(),
@@ -42,3 +42,12 @@ pub data Site is Json, Row {
   priority: Priority,
   needed_kbps: NeededKbps,
 }
+
+// This is enough for a reading at every half degree.
+const max_arcs = 720
+
+pub type Horizon = List<Arc> where it.size <= max_arcs
+
+// What an installer found at a site: the bands that its dish can use, and what's around it.
+pub data Survey { bands: Bands, horizon: Horizon }
+pub Survey is Json { is_saved = true }
