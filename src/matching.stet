@@ -1,0 +1,85 @@
+// Whether one dish can use one satellite, and if it can't, what it would take.
+import json { Json }
+import ./network { Band, Satellite, Survey }
+import ./sky { Degrees, Elevation }
+
+pub type Need =
+  | visit     // to survey the dish, or its horizon in the satellite's direction
+  | part      // for one of the satellite's bands
+  | mast      // to see over what's in the way
+  | capacity  // on a satellite
+
+pub Need is Json
+
+// What a site needs before it can move to a satellite. `short_by` goes with a mast.
+pub data Prospect is Json { satellite_id: Int, needs: List<Need>, short_by: Degrees? }
+
+pub fn shared_bands(survey: Survey?, satellite: Satellite) -> Set<Band> {
+  known = survey else return Set()
+  known.bands.intersection(satellite.bands)
+}
+
+pub fn assess(
+  survey: Survey?,
+  satellite: Satellite,
+  margin: Elevation,
+  has_room: Bool,
+) -> Prospect {
+  claim result.satellite_id == satellite.id
+  claim result.needs.is_empty() == (is_workable(survey, satellite, margin) and has_room)
+  claim are_true_needs(result.needs, survey, satellite, margin)
+  claim result.needs.has(:capacity) == not has_room
+
+  var needs = List<Need>(), short_by: Degrees? = none
+  if survey is some(known) {
+    sight = sky.sight(known.horizon, satellite.azimuth, satellite.elevation, margin)
+    if sight is :unrecorded { needs.push(:visit) }
+    if not known.bands.has_any(satellite.bands) { needs.push(:part) }
+    if sight is :blocked(degrees) {
+      needs.push(:mast)
+      short_by = degrees
+    }
+  } else {
+    needs.push(:visit)
+  }
+
+  if not has_room { needs.push(:capacity) }
+  Prospect { satellite_id: satellite.id, needs, short_by }
+}
+
+// The fewest needs come first. Among those, a mast is the hardest job, then a part, then a visit.
+pub fn easiest_first(prospects: [Prospect]) -> List<Prospect> {
+  claim is_permutation(result, prospects)
+
+  prospects.sorted_by(prospect => {
+    needs = prospect.needs
+    (needs.size, needs.has(:mast), needs.has(:part), needs.has(:visit), prospect.short_by else 0)
+  })
+}
+
+// ## The terms that the claims use
+
+// The dish could use the satellite as it stands, if there were room.
+pub spec fn is_workable(survey: Survey?, satellite: Satellite, margin: Elevation) -> Bool {
+  survey is some(known)
+    and has_band(known, satellite)
+    and sky.is_clear(known.horizon, satellite.azimuth, satellite.elevation, margin)
+}
+
+spec fn has_band(survey: Survey, satellite: Satellite) -> Bool {
+  any band in survey.bands { satellite.bands.has(band) }
+}
+
+// A visit, a part and a mast are each listed if, and only if, the survey calls for it.
+pub spec fn are_true_needs(
+  needs: [Need],
+  survey: Survey?,
+  satellite: Satellite,
+  margin: Elevation,
+) -> Bool {
+  known = survey else return needs.has(:visit) and not needs.has(:part) and not needs.has(:mast)
+  needs.has(:visit) == not sky.is_recorded(known.horizon, satellite.azimuth)
+    and needs.has(:part) == not has_band(known, satellite)
+    and needs.has(:mast)
+      == sky.is_blocked(known.horizon, satellite.azimuth, satellite.elevation, margin)
+}

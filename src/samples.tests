@@ -1,0 +1,21 @@
+// Values for tests to start from.
+import ./network { Band, Kbps, Satellite, Survey }
+import ./sky { Arc, Azimuth, Elevation }
+
+// It's 30 degrees up.
+pub fn satellite(
+  id: Int,
+  azimuth: Azimuth = 90,
+  bands: [Band] = [:ku],
+  spare_kbps: Kbps = 100,
+) -> Satellite {
+  Satellite { id, name: "Satellite {id}", bands: Set.of(bands), azimuth, elevation: 30, spare_kbps }
+}
+
+// The whole horizon is recorded, and the hill is to the east.
+pub fn survey(bands: [Band] = [:ku], hill: Elevation = 0) -> Survey {
+  Survey {
+    bands: Set.of(bands),
+    horizon: [Arc { from: 0, to: 360, elevation: 0 }, Arc { from: 45, to: 135, elevation: hill }],
+  }
+}
