@@ -11,6 +11,7 @@ import server/http
 import ./access { Role }
 import ./accounts
 import ./database
+import ./plans
 import ./satellites
 import ./sites
 import ./surveys
@@ -23,6 +24,7 @@ fn add_routes(edit router: http.Router<Text>) {
   satellites.add_routes(edit router)
   sites.add_routes(edit router)
   surveys.add_routes(edit router)
+  plans.add_routes(edit router)
   router.health("/healthz", () => true)
 }
 

@@ -258,3 +258,96 @@ test "two surveys that are sent at once aren't mixed" {
     expect replies.any(reply => reply.body == saved)
   })
 }
+
+// ## Plans
+
+const plan_path: Str = "/satellites/1/plan?margin=5"
+
+// Five sites use Main, and a sixth is already on North, which is just west of north.
+fn add_island() {
+  _ = add("/satellites", satellite_json("Main", bands: `["c", "ku"]`))
+  _ = add("/satellites", satellite_json("North", azimuth: "355", spare_kbps: 150))
+  ridge = open_sky + `, {"from": 340, "to": 20, "elevation": 27.5}`
+  for (site, survey) in [
+    (site_json("Store"), survey_json()),
+    (site_json("Clinic", priority: "critical"), survey_json(`["c", "ku"]`)),
+    (site_json("Valley", needed_kbps: 50), survey_json(arcs: ridge)),
+    (site_json("Wharf", needed_kbps: 50), survey_json(`["c"]`)),
+    (site_json("Airfield", satellite_id: 2), survey_json()),
+  ] {
+    expect admin().put("/sites/{add("/sites", site)}/survey", survey).status() == 200
+  }
+
+  _ = add("/sites", site_json("Islet", needed_kbps: 50))
+}
+
+test "a plan has each affected site once, with its assignment or its reason" {
+  with_server(() => {
+    add_island()
+    reply = add_person("ian", :installer).get(plan_path)
+    expect reply.int_at("sites.size") == 5
+    for at, (name, outcome) in [
+      ("Clinic", `{"status":"assigned","satellite_id":2,"bands":["ku"]}`),
+      (
+        "Store",
+        `{"status":"unassigned","needs":["capacity"],"prospects":[{"satellite_id":2,"needs":["capacity"]}]}`,
+      ),
+      (
+        "Valley",
+        `{"status":"unassigned","needs":["mast"],"prospects":[{"satellite_id":2,"needs":["mast"],"short_by":2.50}]}`,
+      ),
+      (
+        "Wharf",
+        `{"status":"unassigned","needs":["part"],"prospects":[{"satellite_id":2,"needs":["part"]}]}`,
+      ),
+      (
+        "Islet",
+        `{"status":"unassigned","needs":["visit"],"prospects":[{"satellite_id":2,"needs":["visit"]}]}`,
+      ),
+    ] {
+      expect reply.text_at("sites.{at}.site.name") == name
+      expect reply.json_at("sites.{at}.outcome") == outcome
+    }
+
+    expect reply.int_at("satellites.size") == 1
+    expect reply.int_at("satellites.0.assigned_kbps") == 100
+  })
+}
+
+test "a plan follows the margin and the latest figures, and reserves nothing" {
+  with_server(() => {
+    add_island()
+    first = admin().get(plan_path).body
+    expect admin().get(plan_path).body == first
+    expect admin().get("/satellites/1/plan?margin=2.5").int_at("satellites.0.assigned_kbps") == 150
+
+    _ = admin().patch("/satellites/2", `{"spare_kbps": 99}`)
+    expect admin().get(plan_path).int_at("satellites.0.assigned_kbps") == 0
+  })
+}
+
+test "a plan takes a satellite that exists, and a margin" {
+  with_server(() => {
+    _ = add("/satellites", satellite_json("Main"))
+    expect admin().get(plan_path).body
+      == `{"failed_satellite_id":1,"margin":5.00,"sites":[],"satellites":[]}`
+    expect admin().get("/satellites/2/plan?margin=5").status() == 404
+    for query in ["", "margin=", "margin=-1", "margin=90.01", "margin=5.001", "margin=wide"] {
+      expect admin().get("/satellites/1/plan?{query}").status() == 400
+    }
+  })
+}
+
+test "a plan that's made during a change shows the network before it or after it" {
+  with_server(() => {
+    add_island()
+    before = admin().get(plan_path).body
+    replies = tasks.map_index(3, i => {
+      if i == 1 { admin().delete("/sites/2") } else { admin().get(plan_path) }
+    })
+
+    after = admin().get(plan_path).body
+    expect before != after
+    for reply in [replies[0], replies[2]] { expect reply.body == before or reply.body == after }
+  })
+}
