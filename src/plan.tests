@@ -67,3 +67,9 @@ test "the failed satellite isn't an alternative, and nor is one that's lower tha
   expect outline([dish(1, 10)], [satellite(2)], margin: 30) == "1 to 2"
   expect outline([dish(1, 10)], [satellite(2)], margin: 30.01) == "1 needs capacity"
 }
+
+test "a priority site behind a hill gets the one satellite that it can see" {
+  dishes = [dish(1, 100, :critical), dish(2, 100, :high, survey(hill: 40)), dish(3, 100)]
+  expect outline(dishes, [satellite(2, azimuth: 270), satellite(3)])
+    == "1 to 3, 2 to 2, 3 needs capacity"
+}

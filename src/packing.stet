@@ -1,0 +1,85 @@
+// Proposes a satellite for each site, so that a site with several choices doesn't take the only
+// room that another could use. It's only advice, since plan.stet checks each proposal against the
+// rules. Here, sites and satellites are known by their positions in the lists that are passed in.
+
+// `choices` has the satellites that work for the site.
+pub data Demand { kbps: Int, choices: List<Int> }
+
+// `demands` is in order of priority. A site that has been placed may be moved to make room for a
+// later one, but is never dropped.
+pub fn propose(demands: [Demand], spare_kbps: [Int]) -> List<Int?> {
+  claim result.size == demands.size
+
+  var layout = Layout.empty(demands, spare_kbps)
+  for site in 0..demands.size {
+    var search = Search { is_tried: List.filled(spare_kbps.size, false) }
+    _ = search.make_room(edit layout, site)
+  }
+
+  layout.places
+}
+
+// A satellite's room is negative while a search is trying to clear it.
+type Layout { demands: [Demand], places: List<Int?>, room: List<Int> }
+
+fn Layout.empty(demands: [Demand], spare_kbps: [Int]) -> Layout {
+  Layout { demands, places: demands.map(_ => none), room: copy spare_kbps }
+}
+
+fn Layout.put(edit self, site: Int, place: Int?) {
+  if @places[site] is some(left) { @room[left] += @demands[site].kbps }
+  if place is some(joined) { @room[joined] -= @demands[site].kbps }
+  @places[site] = place
+}
+
+// ## Moving sites aside
+
+// Each satellite is cleared at most once, which keeps a search short. `undo` has each move's site,
+// and where that was before.
+type Search { is_tried: List<Bool>, undo: List<(Int, Int?)> = [] }
+
+// Places a site, if need be by moving others, which may in turn move others. If it returns false,
+// the layout is as it was. Where all sites need the same bandwidth, it finds a way if there's one.
+fn Search.make_room(edit self, edit layout: Layout, site: Int) -> Bool {
+  demand = layout.demands[site]
+  roomiest = demand.choices.max_by(choice => layout.room[choice]) else return false
+  if layout.room[roomiest] >= demand.kbps {
+    @move(edit layout, site, roomiest)
+    return true
+  }
+
+  for satellite in demand.choices {
+    if @is_tried[satellite] { continue }
+    @is_tried[satellite] = true
+    if @squeeze_in(edit layout, site, satellite) { return true }
+  }
+
+  false
+}
+
+// Puts a site on a full satellite, and moves others off until it fits.
+fn Search.squeeze_in(edit self, edit layout: Layout, site: Int, satellite: Int) -> Bool {
+  start = @undo.size
+  @move(edit layout, site, satellite)
+  for other in 0..layout.places.size {
+    if other == site or layout.places[other] != some(satellite) { continue }
+    before = @undo.size
+    @move(edit layout, other, none)
+    if not @make_room(edit layout, other) { @roll_back(edit layout, before) }
+    if layout.room[satellite] >= 0 { return true }
+  }
+
+  @roll_back(edit layout, start)
+  false
+}
+
+fn Search.move(edit self, edit layout: Layout, site: Int, place: Int?) {
+  @undo.push((site, layout.places[site]))
+  layout.put(site, place)
+}
+
+fn Search.roll_back(edit self, edit layout: Layout, moves_to_keep: Int) {
+  while @undo.size > moves_to_keep and @undo.pop() is some((site, place)) {
+    layout.put(site, place)
+  }
+}

@@ -1,0 +1,71 @@
+import random
+
+fn demand(kbps: Int, choices: [Int]) -> Demand { Demand { kbps, choices: copy choices } }
+
+test "a site with a choice makes way for one with none" {
+  expect propose([demand(10, [0, 1]), demand(10, [0]), demand(10, [1])], [10, 10])
+    == [some(1), some(0), none]
+}
+
+test "several small sites make way for a large one" {
+  expect propose([demand(3, [0, 1]), demand(3, [0, 1]), demand(10, [0])], [10, 6])
+    == [some(1), some(1), some(0)]
+}
+
+test "a move can set off a long chain of others" {
+  var demands = List.filled_by(49, i => demand(10, [i, i + 1]))
+  demands.push(demand(10, [0]))
+  expect propose(demands, List.filled(50, 10)) == List.filled_by(50, i => some((i + 1) % 50))
+}
+
+// ## Against trying every way
+
+fn can_all_fit(demands: [Demand], room: [Int]) -> Bool {
+  first = demands.first() else return true
+  first.choices.any(choice => {
+    var left = copy room
+    left[choice] -= first.kbps
+    left[choice] >= 0 and can_all_fit(demands[1..], left)
+  })
+}
+
+// A site is served if there's any way to fit it beside the earlier sites that are.
+fn best_served(demands: [Demand], spare_kbps: [Int]) -> List<Bool> {
+  var kept = List<Demand>(), served = List<Bool>()
+  for wanted in demands {
+    fits = can_all_fit(kept + [wanted], spare_kbps)
+    served.push(fits)
+    if fits { kept.push(wanted) }
+  }
+
+  served
+}
+
+fn expect_best(demands: [Demand], spare_kbps: [Int]) {
+  places = propose(demands, spare_kbps)
+  expect places.map(place => place is not none) == best_served(demands, spare_kbps)
+
+  var room = copy spare_kbps
+  for site, place in places {
+    satellite = place else continue
+    room[satellite] -= demands[site].kbps
+    expect demands[site].choices.has(satellite) and room[satellite] >= 0
+  }
+}
+
+fn some_of_four(edit rng: random.Rng) -> List<Int> {
+  var choices = List<Int>()
+  for satellite in 0..4 {
+    if rng.below(3) > 0 { choices.push(satellite) }
+  }
+
+  choices
+}
+
+test "sites of one size are served as well as they can be" {
+  var rng = random.new(1)
+  for _ in 0..500 {
+    demands = List.filled_by(10, _ => demand(10, some_of_four(edit rng)))
+    expect_best(demands, List.filled_by(4, _ => rng.below(40)))
+  }
+}
