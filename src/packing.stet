@@ -5,6 +5,11 @@
 // `choices` has the satellites that work for the site.
 pub data Demand { kbps: Int, choices: List<Int> }
 
+// Fitting sites of mixed sizes can take exponential time, so they share this many steps. That's
+// enough to try every way for 10 sites on 4 satellites. It isn't a time limit, so that the same
+// network always gets the same plan.
+const repack_steps = 20_000_000
+
 // `demands` is in order of priority. A site that has been placed may be moved to make room for a
 // later one, but is never dropped.
 pub fn propose(demands: [Demand], spare_kbps: [Int]) -> List<Int?> {
@@ -13,7 +18,9 @@ pub fn propose(demands: [Demand], spare_kbps: [Int]) -> List<Int?> {
   var layout = Layout.empty(demands, spare_kbps)
   for site in 0..demands.size {
     var search = Search { is_tried: List.filled(spare_kbps.size, false) }
-    _ = search.make_room(edit layout, site)
+    if not search.make_room(edit layout, site) {
+      layout.repack(site, spare_kbps, repack_steps / demands.size)
+    }
   }
 
   layout.places
@@ -82,4 +89,42 @@ fn Search.roll_back(edit self, edit layout: Layout, moves_to_keep: Int) {
   while @undo.size > moves_to_keep and @undo.pop() is some((site, place)) {
     layout.put(site, place)
   }
+}
+
+// ## Starting afresh
+
+// Changes to any layout that also has `newcomer`, if it finds one. Moving sites aside can miss one,
+// since it never comes back to a satellite to try moving other sites instead.
+fn Layout.repack(edit self, newcomer: Int, spare_kbps: [Int], steps: Int) {
+  if @demands[newcomer].choices.is_empty() or @demands[newcomer].kbps > @room.sum() { return }
+
+  var sites: List<Int> = [newcomer]
+  for site, place in @places {
+    if place is not none { sites.push(site) }
+  }
+
+  // With the hardest sites first, a dead end shows early.
+  sites.sort_by(site => (@demands[site].choices.size, -@demands[site].kbps))
+
+  var fresh = Layout.empty(@demands, spare_kbps), steps_left = steps
+  if fresh.fit_all(sites, edit steps_left) {
+    @places = fresh.places
+    @room = fresh.room
+  }
+}
+
+// Tries each way to add these sites, until one fits or the steps run out.
+fn Layout.fit_all(edit self, sites: [Int], edit steps_left: Int) -> Bool {
+  site = sites.first() else return true
+  demand = @demands[site]
+  for satellite in demand.choices {
+    if steps_left == 0 { return false }
+    steps_left -= 1
+    if @room[satellite] < demand.kbps { continue }
+    @put(site, satellite)
+    if @fit_all(sites[1..], edit steps_left) { return true }
+    @put(site, none)
+  }
+
+  false
 }

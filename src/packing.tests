@@ -18,6 +18,13 @@ test "a move can set off a long chain of others" {
   expect propose(demands, List.filled(50, 10)) == List.filled_by(50, i => some((i + 1) % 50))
 }
 
+test "a search that can't succeed gives up, and later sites are still served" {
+  // The room adds up to enough for the 31st site, but it's in three pieces.
+  demands = List.filled(31, demand(10, [0, 1, 2])) + [demand(9, [0, 1, 2])]
+  places = propose(demands, [109, 109, 109])
+  expect places.map(place => place is not none) == List.filled_by(32, site => site != 30)
+}
+
 // ## Against trying every way
 
 fn can_all_fit(demands: [Demand], room: [Int]) -> Bool {
@@ -67,5 +74,13 @@ test "sites of one size are served as well as they can be" {
   for _ in 0..500 {
     demands = List.filled_by(10, _ => demand(10, some_of_four(edit rng)))
     expect_best(demands, List.filled_by(4, _ => rng.below(40)))
+  }
+}
+
+test "a few sites of mixed sizes are served as well as they can be" {
+  var rng = random.new(2)
+  for _ in 0..500 {
+    demands = List.filled_by(10, _ => demand(1 + rng.below(12), some_of_four(edit rng)))
+    expect_best(demands, List.filled_by(4, _ => rng.below(25)))
   }
 }
