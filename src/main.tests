@@ -351,3 +351,36 @@ test "a plan that's made during a change shows the network before it or after it
     for reply in [replies[0], replies[2]] { expect reply.body == before or reply.body == after }
   })
 }
+
+// ## Lists of work
+
+const work_path: Str = "/satellites/1/work?margin=5"
+
+fn names_in(reply: Reply, list: Str) -> List<Text> {
+  List.filled_by(reply.int_at("{list}.size"), at => reply.text_at("{list}.{at}.site.name"))
+}
+
+test "the sites that can't move are listed by what they need" {
+  with_server(() => {
+    add_island()
+    id = add("/sites", site_json("School", priority: "high", needed_kbps: 50))
+    trees = `{"from": 300, "to": 0, "elevation": 40}`
+    _ = admin().put("/sites/{id}/survey", survey_json(`["ka"]`, trees))
+
+    reply = add_person("ian", :installer).get(work_path)
+    expect names_in(reply, "visit") == ["Islet"]
+    expect names_in(reply, "part") == ["School", "Wharf"]
+    expect names_in(reply, "mast") == ["School", "Valley"]
+    expect names_in(reply, "capacity") == ["Store"]
+    expect reply.json_at("mast.0.short_by") == "15.00"
+    expect reply.text_at("part.0.satellite.name") == "North"
+  })
+}
+
+test "with no other satellite, every site needs capacity" {
+  with_server(() => {
+    add_first_site()
+    reply = admin().get(work_path)
+    expect names_in(reply, "capacity") == ["Lalomanu"] and names_in(reply, "visit").is_empty()
+  })
+}

@@ -1,4 +1,4 @@
-// The route that makes a plan. Plans aren't saved, so one never rests on capacity that has gone.
+// The routes that make a plan. Plans aren't saved, so one never rests on capacity that has gone.
 import error
 import json { AsText }
 import sql { Row }
@@ -9,9 +9,11 @@ import ./access
 import ./network { Satellite, Site, Survey }
 import ./plan { Dish, Plan }
 import ./sky { Elevation }
+import ./work { Work }
 
 pub fn add_routes(edit router: http.Router<Text>) {
   router.read("GET /satellites/:id/plan", show_plan)
+  router.read("GET /satellites/:id/work", show_work)
 }
 
 data Terms is http.Query { margin: Elevation }
@@ -32,4 +34,8 @@ fn show_plan(caller: SignedIn<Text>, request: http.Request, id: Int, terms: Term
 
   dishes = rows.map(row => Dish { site: row.site, survey: row.findings?.value })
   request.compute(() => plan.make(dishes, satellites, id, terms.margin))
+}
+
+fn show_work(caller: SignedIn<Text>, request: http.Request, id: Int, terms: Terms) -> Work {
+  work.lists(show_plan(caller, request, id, terms))
 }
