@@ -15,6 +15,8 @@ pub Need is Json
 pub data Prospect is Json { satellite_id: Int, needs: List<Need>, short_by: Degrees? }
 
 pub fn shared_bands(survey: Survey?, satellite: Satellite) -> Set<Band> {
+  claim are_shared(result, survey, satellite)
+
   known = survey else return Set()
   known.bands.intersection(satellite.bands)
 }
@@ -68,6 +70,13 @@ pub spec fn is_workable(survey: Survey?, satellite: Satellite, margin: Elevation
 
 spec fn has_band(survey: Survey, satellite: Satellite) -> Bool {
   any band in survey.bands { satellite.bands.has(band) }
+}
+
+pub spec fn are_shared(bands: Set<Band>, survey: Survey?, satellite: Satellite) -> Bool {
+  every band: Band {
+    bands.has(band)
+      == (survey is some(known) and known.bands.has(band) and satellite.bands.has(band))
+  }
 }
 
 // A visit, a part and a mast are each listed if, and only if, the survey calls for it.

@@ -47,6 +47,7 @@ type Search { is_tried: List<Bool>, undo: List<(Int, Int?)> = [] }
 
 // Places a site, if need be by moving others, which may in turn move others. If it returns false,
 // the layout is as it was. Where all sites need the same bandwidth, it finds a way if there's one.
+// allow(may-not-terminate): each level marks another satellite as tried.
 fn Search.make_room(edit self, edit layout: Layout, site: Int) -> Bool {
   demand = layout.demands[site]
   roomiest = demand.choices.max_by(choice => layout.room[choice]) else return false
@@ -114,6 +115,7 @@ fn Layout.repack(edit self, newcomer: Int, spare_kbps: [Int], steps: Int) {
 }
 
 // Tries each way to add these sites, until one fits or the steps run out.
+// allow(may-not-terminate): each level has one site fewer, and sites have a quota.
 fn Layout.fit_all(edit self, sites: [Int], edit steps_left: Int) -> Bool {
   site = sites.first() else return true
   demand = @demands[site]

@@ -1,4 +1,6 @@
 // The plan for the day that a satellite fails: where each of its sites goes, or why it can't.
+part plan_terms
+
 import json { Json }
 import ./matching { Need, Prospect }
 import ./network { Band, Satellite, Site, Survey }
@@ -29,18 +31,129 @@ pub data Assignment { satellite_id: Int, bands: Set<Band> }
 pub data Reason { needs: List<Need>, prospects: List<Prospect> }
 
 pub fn make(dishes: [Dish], satellites: [Satellite], failed_id: Int, margin: Elevation) -> Plan {
-  queue = dishes
-    .filter(dish => dish.site.satellite_id == failed_id)
-    .sorted_by(dish => (Int(dish.site.priority), dish.site.id))
+  require has_distinct_ids(satellites)
 
-  // A satellite that's lower than the margin doesn't clear the open sea, so no mast would help.
-  alternatives =
-    satellites.filter(satellite => satellite.id != failed_id and satellite.elevation >= margin)
+  // Every affected site appears exactly once, and no other site does.
+  claim is_permutation(
+    result.sites.map(entry => entry.site),
+    dishes.filter(dish => dish.site.satellite_id == failed_id).map(dish => dish.site),
+  )
 
+  // No satellite is given more than it has spare, and the totals that are shown are true.
+  claim every satellite in satellites {
+    kbps_on(satellite.id, result.sites) <= satellite.spare_kbps
+  }
+
+  claim every used in result.satellites {
+    used.assigned_kbps == kbps_on(used.satellite.id, result.sites)
+  }
+
+  // An assigned dish goes to another satellite, which it can see and has a band for.
+  claim every entry in result.sites {
+    if entry.outcome is :assigned(assignment) {
+      assignment.satellite_id != failed_id and any dish in dishes {
+        dish.site == entry.site and is_sound(assignment, dish, satellites, margin)
+      }
+    }
+  }
+
+  // Sites are in order of priority, and only those ahead of a site can take its room.
+  claim every later, entry in result.sites {
+    every earlier in 0..later {
+      Int(result.sites[earlier].site.priority) <= Int(entry.site.priority)
+    }
+  }
+
+  claim every turn, entry in result.sites {
+    if entry.outcome is :unassigned(_) {
+      any dish in dishes {
+        dish.site == entry.site
+          and has_nowhere(dish, result.sites[..turn], satellites, failed_id, margin)
+      }
+    }
+  }
+
+  // A reason is true, and goes through all of the alternatives.
+  claim result.satellites.map(used => used.satellite)
+    == satellites.filter(satellite => satellite.id != failed_id and satellite.elevation >= margin)
+
+  claim every turn, entry in result.sites {
+    if entry.outcome is :unassigned(reason) {
+      reason.prospects.size == result.satellites.size and any dish in dishes {
+        dish.site == entry.site and is_true(reason, dish, result.sites[..turn], satellites, margin)
+      }
+    }
+  }
+
+  queue = affected_by_priority(dishes, failed_id)
+  alternatives = alternatives_to(failed_id, satellites, margin)
   demands = queue.map(dish => demand_of(dish, alternatives, margin))
   proposals = packing.propose(demands, alternatives.map(satellite => satellite.spare_kbps))
   (sites, usage) = allocate(queue, alternatives, margin, proposals)
+
+  prove usage.map(used => used.satellite) == alternatives
+  prove sites.map(entry => entry.site) == queue.map(dish => dish.site)
+  prove every turn, entry in sites {
+    dishes.has(queue[turn]) and match entry.outcome {
+      :assigned(assignment) => assignment.satellite_id != failed_id
+        and is_sound(assignment, queue[turn], satellites, margin)
+      :unassigned(reason) => is_true(reason, queue[turn], sites[..turn], satellites, margin)
+        and has_nowhere(queue[turn], sites[..turn], satellites, failed_id, margin)
+    }
+  } by {
+    holds_for_all_satellites(
+      entry.outcome,
+      queue[turn],
+      sites[..turn],
+      alternatives,
+      satellites,
+      failed_id,
+      margin,
+    )
+  }
+
+  prove every satellite in satellites { kbps_on(satellite.id, sites) <= satellite.spare_kbps } by {
+    prove if not alternatives.has(satellite) {
+      every entry in sites {
+        not (entry.outcome is :assigned(to) and to.satellite_id == satellite.id)
+      }
+    }
+
+    prove if not alternatives.has(satellite) { kbps_on(satellite.id, sites) == 0 }
+  }
+
   Plan { failed_satellite_id: failed_id, margin, sites, satellites: usage }
+}
+
+// Within a priority, the older site goes first.
+fn affected_by_priority(dishes: [Dish], failed_id: Int) -> List<Dish> {
+  claim is_permutation(
+    result.map(dish => dish.site),
+    dishes.filter(dish => dish.site.satellite_id == failed_id).map(dish => dish.site),
+  )
+  claim every dish in result { dishes.has(dish) }
+  claim every later, dish in result {
+    every earlier in 0..later {
+      Int(result[earlier].site.priority) <= Int(dish.site.priority)
+    }
+  }
+
+  dishes
+    .filter(dish => dish.site.satellite_id == failed_id)
+    .sorted_by(dish => (Int(dish.site.priority), dish.site.id))
+}
+
+// A satellite that's lower than the margin doesn't clear the open sea, so no mast would help.
+fn alternatives_to(failed_id: Int, satellites: [Satellite], margin: Elevation) -> List<Satellite> {
+  proved require has_distinct_ids(satellites)
+
+  claim has_distinct_ids(result)
+  claim every satellite in result { satellites.has(satellite) and satellite.id != failed_id }
+  claim every satellite in satellites {
+    result.has(satellite) or satellite.id == failed_id or satellite.elevation < margin
+  }
+
+  satellites.filter(satellite => satellite.id != failed_id and satellite.elevation >= margin)
 }
 
 fn demand_of(dish: Dish, alternatives: [Satellite], margin: Elevation) -> Demand {
@@ -62,10 +175,25 @@ fn allocate(
   proposals: [Int?],
 ) -> (List<Entry>, List<Usage>) {
   require proposals.size == queue.size
+  proved require has_distinct_ids(alternatives)
+
+  claim result.0.size == queue.size
+  claim every turn, entry in result.0 {
+    entry.site == queue[turn].site
+      and is_right(entry.outcome, queue[turn], result.0[..turn], alternatives, margin)
+  }
+
+  claim adds_up(result.1, result.0, alternatives)
 
   var entries = List<Entry>()
   var usage = alternatives.map(satellite => Usage { satellite, assigned_kbps: 0 })
   for turn, dish in queue {
+    invariant entries.size == turn and adds_up(usage, entries, alternatives)
+    invariant every done, entry in entries {
+      entry.site == queue[done].site
+        and is_right(entry.outcome, queue[done], entries[..done], alternatives, margin)
+    }
+
     outcome = decide(dish, edit usage, margin, proposals[turn])
     entries.push(Entry { site: dish.site, outcome })
   }
@@ -94,9 +222,22 @@ fn choose(prospects: [Prospect], proposal: Int?) -> Int? {
 }
 
 fn reason_from(prospects: [Prospect]) -> Reason {
+  claim is_permutation(result.prospects, prospects)
+  claim if prospects.is_empty() {
+    result.needs == [:capacity]
+  } else {
+    result.needs == result.prospects[0].needs
+  }
+
   ordered = matching.easiest_first(prospects)
 
   // With no alternative at all, nothing that's done at the site would help.
   easiest = ordered.first() else return Reason { needs: [:capacity], prospects: [] }
   Reason { needs: easiest.needs, prospects: ordered }
+}
+
+fn has_distinct_ids(satellites: [Satellite]) -> Bool {
+  every i in 0..satellites.size {
+    every j in 0..i { satellites[i].id != satellites[j].id }
+  }
 }
