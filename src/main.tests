@@ -3,7 +3,9 @@ import json
 import keys { FakeKeys }
 import sql
 import tasks
+import server/access_test { Customer }
 import server/db { Schema }
+import server/request_search
 import server/scenarios { Reply, TestClient, anonymous, as_user, kill, start }
 import server/test_db
 
@@ -383,4 +385,66 @@ test "with no other satellite, every site needs capacity" {
     reply = admin().get(work_path)
     expect names_in(reply, "capacity") == ["Lalomanu"] and names_in(reply, "visit").is_empty()
   })
+}
+
+// ## Every route
+
+test "an installer may look and survey, and a stranger may do nothing" {
+  with_server(() => {
+    add_island()
+    ian = add_person("ian", :installer)
+    for (method, path, body, installer_gets) in [
+      ("GET", "/satellites", "", 200),
+      ("GET", "/satellites/1", "", 200),
+      ("GET", plan_path, "", 200),
+      ("GET", work_path, "", 200),
+      ("GET", "/sites", "", 200),
+      ("GET", "/sites/1", "", 200),
+      ("GET", "/sites/1/survey", "", 200),
+      ("PUT", "/sites/1/survey", survey_json(), 200),
+      ("POST", "/satellites", satellite_json("New"), 403),
+      ("PATCH", "/satellites/2", `{"spare_kbps": 5}`, 403),
+      ("DELETE", "/satellites/2", "", 403),
+      ("POST", "/sites", site_json("New"), 403),
+      ("PATCH", "/sites/1", `{"priority": "critical"}`, 403),
+      ("DELETE", "/sites/1", "", 403),
+      ("POST", "/accounts", `{"name": "mal", "role": "admin"}`, 403),
+      ("POST", "/accounts/1/token", "", 403),
+    ] {
+      for stranger in [anonymous(), with_token("mal", "a token that was never issued")] {
+        expect stranger.call(method, path, body).status() == 401
+      }
+
+      expect ian.call(method, path, body).status() == installer_gets
+    }
+  })
+}
+
+fn set_up_crew(name: Str) -> Customer {
+  engineer = add_person("{name} engineer", :engineer)
+  installer = add_person("{name} installer", :installer)
+  id = engineer.post("/satellites", satellite_json("{name} main")).int_at("id")
+  _ = engineer.post("/satellites", satellite_json("{name} spare"))
+  site_id = engineer.post("/sites", site_json("{name} site", satellite_id: id)).int_at("id")
+  _ = installer.put("/sites/{site_id}/survey", survey_json())
+  for page in ["plan", "work"] { _ = installer.get("/satellites/{id}/{page}?margin=5") }
+  Customer {
+    people: [admin(), engineer, installer],
+    never_changes: [
+      ([installer], "select * from satellite"),
+      ([installer], "select * from site"),
+      ([engineer, installer], "select id, name, role, token_hash::text from account"),
+    ],
+  }
+}
+
+// These two find each route by themselves, including any that's added later.
+test "no route lets a role change what it may not" {
+  set_time_limit(5m)
+  access_test.run(with_server, set_up_crew, [:shared("/*")], read_rows: test_db.rows)
+}
+
+test "no request gets a 500" (seed: request_search.Seed) {
+  set_time_limit(5m)
+  request_search.run(with_server, seed, set_up_crew)
 }
