@@ -354,6 +354,17 @@ test "a plan that's made during a change shows the network before it or after it
   })
 }
 
+test "a damaged survey fails the plan, and isn't taken for a missing one" {
+  damaged: Sql = """
+    insert into satellite values (1, 'Main', array['ku'], 0, 30, 0);
+    insert into site values (1, 'Lalomanu', 1, 'normal', 100);
+    insert into survey values (1, '[]')
+    """
+  test_db.run(main, database.Migrations.steps, inserts: [damaged], () => {
+    expect admin().get(plan_path).status() == 500
+  })
+}
+
 // ## Lists of work
 
 const work_path: Str = "/satellites/1/work?margin=5"

@@ -1,0 +1,135 @@
+#!/usr/bin/env python3
+"""Fills the built server to its quotas, and checks its plans by working each rule out again."""
+import http.client
+import json
+import os
+import random
+import subprocess
+import time
+from concurrent.futures import ThreadPoolExecutor
+
+SITES, SATELLITES, ARCS, MARGIN = 2000, 50, 720, 5
+PLAN = f"/satellites/1/plan?margin={MARGIN}"
+PRIORITIES = ["critical", "high", "normal"]
+BANDS = ["l", "s", "c", "x", "ku", "ka"]
+TOKEN = "the admin's token for this script"
+rng = random.Random(1)
+
+
+def call(method, path, body=None, status=200):
+    connection = http.client.HTTPConnection("127.0.0.1", int(os.environ["PORT"]), timeout=120)
+    headers = {"authorization": f"Bearer {TOKEN}", "content-type": "application/json"}
+    connection.request(method, path, body and json.dumps(body), headers)
+    reply = connection.getresponse()
+    text = reply.read()
+    connection.close()
+    assert reply.status == status, (method, path, reply.status, text[:300])
+    return json.loads(text)
+
+
+def wait_for_server():
+    for _ in range(300):
+        try:
+            return call("GET", "/satellites")
+        except ConnectionError:
+            time.sleep(0.1)
+    raise SystemExit("the server didn't start")
+
+
+def new_satellite(number):
+    return {
+        "name": f"Satellite {number}",
+        "bands": rng.sample(BANDS, 4),
+        "azimuth": [0, 360, 359.75, 0.25][number] if number < 4 else rng.randrange(1440) / 4,
+        "elevation": rng.randrange(20, 60),
+        "spare_kbps": rng.randrange(50_000, 100_000),
+    }
+
+
+def new_site(number):
+    return {
+        "name": f"Site {number} ".ljust(100, "\u0101"),
+        "satellite_id": 1,
+        "priority": rng.choice(PRIORITIES),
+        "needed_kbps": rng.randrange(1000, 4000),
+    }
+
+
+def new_survey():
+    """Arc n is centred on n / 2 degrees, so the first spans north."""
+    lowest = rng.choice([0, 0, 0, 20, 56])
+    horizon = [
+        {"from": (n / 2 - 0.25) % 360, "to": n / 2 + 0.25, "elevation": lowest + rng.randrange(120) / 4}
+        for n in range(ARCS)
+    ]
+    return {"bands": rng.sample(BANDS, 2), "horizon": horizon}
+
+
+def works(survey, satellite):
+    quarter = round(satellite["azimuth"] * 4)
+    in_line = [survey["horizon"][n % ARCS] for n in (quarter // 2, (quarter + 1) // 2)]
+    is_clear = all(satellite["elevation"] - arc["elevation"] >= MARGIN for arc in in_line)
+    return is_clear and bool(set(survey["bands"]) & set(satellite["bands"]))
+
+
+def check_plan(alternatives, sites, surveys):
+    began = time.monotonic()
+    plan = call("GET", PLAN)
+    print(f"a plan took {time.monotonic() - began:.1f} s")
+
+    in_order = sorted(sites, key=lambda site: (PRIORITIES.index(site["priority"]), site["id"]))
+    assert [entry["site"] for entry in plan["sites"]] == in_order
+
+    room = {satellite["id"]: satellite["spare_kbps"] for satellite in alternatives}
+    unassigned = set()
+    for entry in plan["sites"]:
+        site, outcome = entry["site"], entry["outcome"]
+        open_to_it = [
+            satellite["id"]
+            for satellite in alternatives
+            if works(surveys[site["id"]], satellite) and room[satellite["id"]] >= site["needed_kbps"]
+        ]
+        if outcome["status"] == "assigned":
+            assert outcome["satellite_id"] in open_to_it, entry
+            room[outcome["satellite_id"]] -= site["needed_kbps"]
+        else:
+            assert outcome["needs"] and not open_to_it, entry
+            unassigned.add(site["id"])
+
+    work = call("GET", f"/satellites/1/work?margin={MARGIN}")
+    assert {job["site"]["id"] for jobs in work.values() for job in jobs} == unassigned
+    return len(sites) - len(unassigned)
+
+
+def main():
+    satellites = [call("POST", "/satellites", new_satellite(n), 201) for n in range(SATELLITES)]
+    sites = [call("POST", "/sites", new_site(n), 201) for n in range(SITES)]
+    assert call("POST", "/satellites", new_satellite(SATELLITES), 409)["code"] == "over_quota"
+    assert call("POST", "/sites", new_site(SITES), 409)["code"] == "over_quota"
+
+    # The sites take turns with a few surveys, which keeps this script's own memory small.
+    pool = [new_survey() for _ in range(200)]
+    surveys = {site["id"]: pool[site["id"] % len(pool)] for site in sites}
+    for id, survey in surveys.items():
+        call("PUT", f"/sites/{id}/survey", survey)
+
+    alternatives = satellites[1:]
+    assert 0 < check_plan(alternatives, sites, surveys) < SITES
+
+    # Installers who ask at once all get the same plan.
+    with ThreadPoolExecutor(4) as installers:
+        plans = list(installers.map(lambda _: call("GET", PLAN), range(4)))
+    assert all(plan == plans[0] for plan in plans)
+
+    # With no room at all, every site has a reason for every satellite, which is the largest reply.
+    alternatives = [call("PATCH", f"/satellites/{s['id']}", {"spare_kbps": 0}) for s in alternatives]
+    assert check_plan(alternatives, sites, surveys) == 0
+
+
+server = subprocess.Popen([os.environ["PROGRAM"]], env={**os.environ, "ADMIN_TOKEN": TOKEN})
+try:
+    wait_for_server()
+    main()
+finally:
+    server.terminate()
+    server.wait()
