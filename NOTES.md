@@ -6,6 +6,7 @@
 - **Are heights angles?** Hills and trees are recorded in degrees above level, as seen from the dish. So a plan says how many degrees a site is short by, and not how many metres of mast it needs.
 - **Is one pair of pointing angles enough for the whole island?** It's taken to be. Across a wide group of islands it wouldn't be. Satellites and surveys both have to use true north.
 - **Is part of a site's bandwidth better than none?** A site gets all that it needs from one satellite, or nothing. A smaller site further down the order may then use what it couldn't.
+- **Should moving a site use up spare capacity?** It doesn't. A plan reserves nothing, and `spare_kbps` is only ever what an engineer entered. After really moving sites to a satellite, an engineer has to lower its figure, or the next plan offers that room again.
 
 ## Rules that must always hold
 1. No dish is sent to a satellite that doesn't clear its recorded horizon by the required margin, even where the obstruction spans north.
@@ -15,3 +16,20 @@
 5. No site is turned away from a satellite because a site of lower priority took the room.
 6. A site is only told that it needs a visit, a part, a mast or capacity if it does.
 7. Only engineers change satellites, priorities and bandwidths, and strangers see nothing.
+
+## Other rules
+- Clearing the horizon by exactly the margin is enough.
+- An arc includes both of its ends, and where arcs meet or overlap the highest counts. 0 and 360 are the same direction.
+- An arc with no width is refused, since 90 to 90 could mean a pole or the whole horizon. The whole horizon is 0 to 360.
+- A horizon that's below level, as from a cliff, is recorded as 0. So a satellite that's lower than the margin isn't an alternative, and no mast is advised for it.
+- With no alternatives, every affected site needs `capacity`, and has no prospects.
+- A satellite's bands share one spare capacity.
+- Within a priority, the site that was entered first goes first.
+- A site may be put on a different satellite to make room for a later one, but never loses its place to it.
+- The search for such room is complete if all sites need the same bandwidth, or for up to 10 sites on 4 alternatives. Otherwise it's limited to a fixed number of steps, and can miss a tight fit.
+- A site's easiest prospect has the fewest needs. Among those, capacity comes before a visit, then a part, then a mast, and a smaller shortfall before a larger one.
+- Each site's needs are judged alone, at its turn. Two sites may both be told that a part would do, when there's only room for one.
+- A plan isn't saved. It's made from the data as it stands, and the same data gives the same plan.
+- Two plans are made at once. Another waits up to 30 seconds, and then gets 503.
+- Names of sites, of satellites and of accounts are unique as they're spelled, and have up to 100 characters. A bandwidth is at most 1,000,000,000 kbps.
+- A satellite that sites use can't be removed. Removing a site removes its survey.

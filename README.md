@@ -1,3 +1,64 @@
 # Backup satellites for villages
 
-An HTTP service on Postgres that plans for the day an island's main satellite fails. SPEC.md has the brief, and NOTES.md the rules.
+An HTTP service on Postgres that plans for the day an island's main satellite fails. Installers record each dish's bands and horizon, and engineers enter satellites and say what each site needs. The plan gives every affected site another satellite or a reason, with priority sites first. NOTES.md has the open questions and the finer rules.
+
+## Running it
+
+Postgres 14 or later has to be installed.
+
+    export ADMIN_TOKEN=$(openssl rand -hex 16)
+    stet run        # serves http://127.0.0.1:8080, on a development database
+    stet release    # writes a release to out/, which uses the Postgres in DATABASE_URL
+
+`HOST` and `PORT` say where it listens, and `HOSTS` lists the names that it answers to. In another shell with the same token:
+
+    api() { curl -s -H "Authorization: Bearer $ADMIN_TOKEN" "127.0.0.1:8080$@"; echo; }
+    api /satellites --json '{"name": "Main", "bands": ["ku"], "azimuth": 80, "elevation": 60, "spare_kbps": 0}'
+    api /satellites --json '{"name": "North", "bands": ["ku"], "azimuth": 355, "elevation": 30, "spare_kbps": 5000}'
+    api /sites --json '{"name": "Clinic", "satellite_id": 1, "priority": "critical", "needed_kbps": 2000}'
+    api /sites/1/survey -X PUT --json '{"bands": ["ku"], "horizon": [
+      {"from": 340, "to": 20, "elevation": 27.5}, {"from": 20, "to": 340, "elevation": 0}]}'
+    api '/satellites/1/plan?margin=2'
+    api '/satellites/1/plan?margin=5'
+
+The ridge to the north leaves 2.5 degrees. So the clinic's `outcome` in those two plans is:
+
+    {"status":"assigned","satellite_id":2,"bands":["ku"]}
+    {"status":"unassigned","needs":["mast"],"prospects":[{"satellite_id":2,"needs":["mast"],"short_by":2.50}]}
+
+## Routes
+
+Each takes a bearer token, apart from `GET /healthz`. An engineer may do all that an installer may, and an admin anything.
+
+| Route | Who | What |
+|-|-|-|
+| `GET /satellites/:id/plan?margin=5` | installer | The plan if this satellite fails: `sites` in order of priority, and the load on each of the other `satellites` |
+| `GET /satellites/:id/work?margin=5` | installer | That plan's unassigned sites, as the lists `visit`, `part`, `mast` and `capacity` |
+| `GET`, `PUT /sites/:id/survey` | installer | A dish's `bands` and `horizon`. A new survey replaces the last |
+| `GET /satellites`, `/satellites/:id`, `/sites`, `/sites/:id` | installer | Lists come in pages. Pass a page's `next` as `?after=` |
+| `POST /satellites`, `PATCH`, `DELETE /satellites/:id` | engineer | `name`, `bands`, `azimuth`, `elevation`, `spare_kbps` |
+| `POST /sites`, `PATCH`, `DELETE /sites/:id` | engineer | `name`, `satellite_id` (the one it uses now), `priority`, `needed_kbps` |
+| `POST /accounts` | admin | `name` and `role`, which is `installer`, `engineer` or `admin` |
+| `POST /accounts/:id/token` | admin | Issues the account's token, and ends its last one |
+
+- Bands are `l`, `s`, `c`, `x`, `ku` and `ka`. Priorities are `critical`, `high` and `normal`.
+- Angles are degrees, with up to two decimal places. Azimuths run from 0 to 360, clockwise from true north, and elevations from 0 to 90.
+- A horizon is a list of arcs, each running clockwise from `from` to `to`. Record open sky too, with an elevation of 0, since a direction that's left out takes a visit.
+- An unassigned site has `prospects`, which say what it would need for each alternative, easiest first. Its own `needs` are the first one's.
+
+## What's proved, and what's tested
+
+Proved of the planner, for any sites, surveys, satellites and margin that it's given:
+- An assigned satellite isn't the failed one, shares a band with the dish, and clears the recorded horizon by the margin, including arcs that span north.
+- No satellite is assigned more than its spare capacity, and the totals that are shown are true.
+- Every affected site appears exactly once, with an assignment or at least one need.
+- Sites are in order of priority. One is only left unassigned if no satellite that works for it has room beside the sites ahead of it.
+- A prospect lists a visit, a part, a mast or capacity exactly when the site needs that for the satellite.
+
+Only tested:
+- Rearranging sites to fit more in. It's compared with trying every way, on small networks. The rules above hold whatever it proposes.
+- Which prospect is easiest, the `short_by` that a plan shows, and the lists of work.
+- Saving and loading the data, the JSON, the roles, and requests that race.
+- Size. At the quotas (2,000 sites, 720 arcs each and 50 satellites) a plan takes under 2 seconds, and the server about 400 MB.
+
+Ranges, unique names and references are checked at run time, as data comes in.

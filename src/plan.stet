@@ -73,7 +73,7 @@ pub fn make(dishes: [Dish], satellites: [Satellite], failed_id: Int, margin: Ele
     }
   }
 
-  // A reason is true, and goes through all of the alternatives.
+  // A reason is true, and has as many prospects as there are alternatives.
   claim result.satellites.map(used => used.satellite)
     == satellites.filter(satellite => satellite.id != failed_id and satellite.elevation >= margin)
 
