@@ -457,5 +457,5 @@ test "no route lets a role change what it may not" {
 
 test "no request gets a 500" (seed: request_search.Seed) {
   set_time_limit(5m)
-  request_search.run(with_server, seed, set_up_crew)
+  request_search.run(with_server, seed, set_up_crew, requests: 250)
 }
