@@ -390,6 +390,28 @@ test "the sites that can't move are listed by what they need" {
   })
 }
 
+test "a site that only lacks a part isn't listed for capacity, and is assigned once it has one" {
+  with_server(() => {
+    _ = add("/satellites", satellite_json("Main"))
+    ku = add("/satellites", satellite_json("Ku", `["ku"]`, azimuth: "0", spare_kbps: 100))
+    ka = add("/satellites", satellite_json("Ka", `["ka"]`, azimuth: "0", spare_kbps: 60))
+    clinic = add("/sites", site_json("Clinic", "critical", 50))
+    school = add("/sites", site_json("School", "high", 80))
+    _ = admin().put("/sites/{clinic}/survey", survey_json(`["ku", "ka"]`))
+    _ = admin().put("/sites/{school}/survey", survey_json(`["c"]`))
+
+    expect admin().get(plan_path).json_at("sites.1.outcome.needs") == `["part"]`
+    lists = admin().get(work_path)
+    expect names_in(lists, "part") == ["School"] and lists.text_at("part.0.satellite.name") == "Ku"
+    expect names_in(lists, "capacity").is_empty()
+
+    _ = admin().put("/sites/{school}/survey", survey_json(`["c", "ku"]`))
+    after = admin().get(plan_path)
+    expect after.int_at("sites.0.outcome.satellite_id") == ka
+    expect after.int_at("sites.1.outcome.satellite_id") == ku
+  })
+}
+
 test "with no other satellite, every site needs capacity" {
   with_server(() => {
     add_first_site()

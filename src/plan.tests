@@ -1,5 +1,7 @@
-import ./network { NeededKbps, Priority }
+import ./network { Kbps, NeededKbps, Priority }
 import ./samples { satellite, survey }
+import ./sky { Arc }
+import ./work
 
 const failed_id = 1
 
@@ -72,4 +74,90 @@ test "a priority site behind a hill gets the one satellite that it can see" {
   dishes = [dish(1, 100, :critical), dish(2, 100, :high, survey(hill: 40)), dish(3, 100)]
   expect outline(dishes, [satellite(2, azimuth: 270), satellite(3)])
     == "1 to 3, 2 to 2, 3 needs capacity"
+}
+
+// ## Capacity, where the sites ahead could move
+
+// Each is due north, and their ids start at 2.
+fn in_the_north(offers: [(Band, Kbps)]) -> List<Satellite> {
+  List.filled_by(offers.size, at => satellite(at + 2, 0, [offers[at].0], offers[at].1))
+}
+
+fn level(bands: [Band], elevation: Elevation = 0) -> Survey {
+  Survey { bands: Set.of(bands), horizon: [Arc { from: 0, to: 360, elevation }] }
+}
+
+fn school(found: Survey? = level([:c])) -> Dish { dish(2, 80, :high, found) }
+
+// Site 1 is a clinic that needs 50, and can use Ku (2), which has 100 spare, or Ka (3).
+fn plan_with_clinic(others: [Dish], ka_kbps: Kbps = 60) -> Plan {
+  clinic = dish(1, 50, :critical, level([:ku, :ka]))
+  make([clinic] + others, in_the_north([(:ku, 100), (:ka, ka_kbps)]), failed_id, 5)
+}
+
+// Each site's new satellite, or its prospects.
+fn answers(plan: Plan) -> List<Text> {
+  plan.sites.map(entry => match entry.outcome {
+    :assigned(assignment) => "to {assignment.satellite_id}"
+    :unassigned(reason) => reason.prospects
+      .map(prospect => "{prospect.satellite_id} {prospect.needs.map(need => need.name).join("+")}")
+      .join(", ")
+  })
+}
+
+// The ids of the sites on the lists visit, part, mast and capacity.
+fn listed(plan: Plan) -> List<List<Int>> {
+  lists = work.lists(plan)
+  [lists.visit, lists.part, lists.mast, lists.capacity].map(jobs => jobs.map(job => job.site.id))
+}
+
+test "a part alone will do if a site ahead could move aside, down to the last kbps" {
+  roomy = plan_with_clinic([school()], ka_kbps: each(60, 50))
+  expect answers(roomy) == ["to 2", "2 part, 3 part+capacity"]
+  expect roomy.satellites.map(used => used.assigned_kbps) == [50, 0]
+  expect listed(roomy) == [[], [2], [], []]
+
+  tight = plan_with_clinic([school()], ka_kbps: 49)
+  expect answers(tight) == ["to 2", "2 part+capacity, 3 part+capacity"]
+  expect listed(tight) == [[], [2], [], [2]]
+}
+
+test "once the part is fitted, the site ahead does move aside" {
+  plan = plan_with_clinic([school(level([:c, :ku]))], ka_kbps: each(60, 50))
+  expect answers(plan) == ["to 3", "to 2"]
+}
+
+test "a mast alone will do if a site ahead could move aside" {
+  plan = plan_with_clinic([school(level([:ku], 27))])
+  expect answers(plan) == ["to 2", "2 mast, 3 part+mast+capacity"]
+  expect plan.sites[1].outcome is :unassigned(reason)
+    and reason.prospects.all(prospect => prospect.short_by == some(2))
+  expect listed(plan) == [[], [], [2], []]
+}
+
+test "a visit alone will do if a site ahead could move aside" {
+  plan = plan_with_clinic([school(none)])
+  expect answers(plan) == ["to 2", "2 visit, 3 visit+capacity"]
+  expect listed(plan) == [[2], [], [], []]
+}
+
+test "a later site doesn't count, even if it's assigned the room" {
+  store = dish(3, 60, :normal, level([:ka]))
+  expect answers(plan_with_clinic([school(), store])) == ["to 2", "2 part, 3 part+capacity", "to 3"]
+}
+
+test "two sites that want the same room are each judged alone" {
+  wharf = dish(3, 80, :high, level([:c]))
+  expect answers(plan_with_clinic([school(), wharf]))
+    == ["to 2", "2 part, 3 part+capacity", "2 part, 3 part+capacity"]
+}
+
+test "room that takes a chain of moves counts too" {
+  dishes = [
+    dish(1, 100, :critical, level([:ku, :ka])),
+    dish(2, 100, :critical, level([:ka, :x])),
+    dish(3, 100, :high, level([:c])),
+  ]
+  plan = make(dishes, in_the_north([(:ku, 100), (:ka, 100), (:x, 100)]), failed_id, 5)
+  expect answers(plan) == ["to 2", "to 3", "2 part, 3 part, 4 part"]
 }
