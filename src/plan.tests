@@ -1,3 +1,4 @@
+import random
 import ./network { Kbps, NeededKbps, Priority }
 import ./samples { satellite, survey }
 import ./sky { Arc }
@@ -160,4 +161,96 @@ test "room that takes a chain of moves counts too" {
   ]
   plan = make(dishes, in_the_north([(:ku, 100), (:ka, 100), (:x, 100)]), failed_id, 5)
   expect answers(plan) == ["to 2", "to 3", "2 part, 3 part, 4 part"]
+}
+
+// ## Against models of the rule for capacity
+
+// These islands' satellites each have a band of their own, and their horizons are level.
+const offered_bands: List<Band> = [:ku, :ka, :x, :s, :l]
+
+fn draw_satellites(edit rng: random.Rng, count: Int, kbps_below: Int) -> List<Satellite> {
+  in_the_north(offered_bands[..count].map(band => (band, Kbps(rng.below(kbps_below)))))
+}
+
+fn draw_dish(edit rng: random.Rng, id: Int, kbps: NeededKbps) -> Dish {
+  bands: List<Band> = [:c] + offered_bands.filter(_ => rng.below(2) == 0)
+  found: Survey? = match rng.below(10) {
+    0 => none
+    1 => level(bands, 27)
+    2 => level([:c])
+    else => level(bands)
+  }
+
+  dish(id, kbps, Priority.all[rng.below(3)], found)
+}
+
+// An assigned site, and the positions of the satellites that it may be put on.
+type Tenant { kbps: Int, usable: List<Int> }
+
+fn as_tenant(assigned: Dish, satellite_count: Int) -> Tenant {
+  found = assigned.survey else panic("an assigned site has a survey")
+  usable =
+    List.filled_by(satellite_count, at => at).filter(at => found.bands.has(offered_bands[at]))
+  Tenant { kbps: assigned.site.needed_kbps, usable }
+}
+
+// A prospect lists capacity exactly when the model can't fit the site on that satellite beside the
+// assigned sites ahead of it. A dish's id is its position.
+fn expect_exact(dishes: [Dish], alternatives: [Satellite], model: fn([Tenant], [Int]) -> Bool) {
+  spare: List<Int> = alternatives.map(offered => offered.spare_kbps)
+  var ahead = List<Tenant>()
+  for entry in make(dishes, alternatives, failed_id, 5).sites {
+    :unassigned(reason) = entry.outcome else {
+      ahead.push(as_tenant(dishes[entry.site.id], alternatives.size))
+      continue
+    }
+
+    for at, offered in alternatives {
+      fits = model(ahead + [Tenant { kbps: entry.site.needed_kbps, usable: [at] }], spare)
+      prospects = reason.prospects.filter(prospect => prospect.satellite_id == offered.id)
+      expect prospects.map(prospect => prospect.needs.has(:capacity)) == [not fits]
+    }
+  }
+}
+
+fn fits_some_way(tenants: [Tenant], room: [Int]) -> Bool {
+  last = tenants.last() else return true
+  last.usable.any(at => {
+    var left = copy room
+    left[at] -= last.kbps
+    left[at] >= 0 and fits_some_way(tenants[..tenants.size - 1], left)
+  })
+}
+
+// By Hall's theorem, sites of one size fit unless some group of satellites has fewer seats than
+// there are sites that can go nowhere else.
+fn has_enough_seats(tenants: [Tenant], spare: [Int]) -> Bool {
+  for bits in 0..(1 << spare.size) {
+    group = List.filled_by(spare.size, at => at).filter(at => ((bits >> at) & 1) == 1)
+    confined = tenants.count(tenant => tenant.usable.all(at => group.has(at)))
+    if confined > group.sum(at => spare[at] / tenants[0].kbps) { return false }
+  }
+
+  true
+}
+
+test "capacity is listed exactly when there's no fit, for up to 10 sites on 4 alternatives" {
+  var rng = random.new(3)
+  for _ in 0..2000 {
+    dishes = List.filled_by(10, id => {
+      kbps = 1 + rng.below(12)
+      draw_dish(edit rng, id, kbps)
+    })
+
+    count = 2 + rng.below(3)
+    expect_exact(dishes, draw_satellites(edit rng, count, 25), fits_some_way)
+  }
+}
+
+test "capacity is listed exactly when there's no fit, for many sites of one size" {
+  var rng = random.new(4)
+  for _ in 0..100 {
+    dishes = List.filled_by(80, id => draw_dish(edit rng, id, 10))
+    expect_exact(dishes, draw_satellites(edit rng, 5, 200), has_enough_seats)
+  }
 }
