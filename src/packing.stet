@@ -6,8 +6,8 @@
 pub data Demand { kbps: Int, choices: List<Int> }
 
 // Fitting sites of mixed sizes can take exponential time, so they share this many steps. That's
-// enough to try every way for 10 sites on 4 satellites. It isn't a time limit, so that the same
-// network always gets the same plan.
+// enough to try every way for 10 sites on 4 satellites, both in `propose` and in `make_way`. It
+// isn't a time limit, so that the same network always gets the same plan.
 const repack_steps = 20_000_000
 
 // `demands` is in order of priority. A site that has been placed may be moved to make room for a
@@ -16,14 +16,45 @@ pub fn propose(demands: [Demand], spare_kbps: [Int]) -> List<Int?> {
   claim result.size == demands.size
 
   var layout = Layout.empty(demands, spare_kbps)
-  for site in 0..demands.size {
+  for site, demand in demands {
     var search = Search { is_tried: List.filled(spare_kbps.size, false) }
-    if not search.make_room(edit layout, site) {
-      layout.repack(site, spare_kbps, repack_steps / demands.size)
-    }
+    if search.make_room(edit layout, site) { continue }
+    if demand.choices.is_empty() or demand.kbps > layout.room.sum() { continue }
+    layout.repack([site], spare_kbps, repack_steps / demands.size)
   }
 
   layout.places
+}
+
+// Proposes other places for the sites ahead of `site`, when `places` leaves it too little room on
+// `satellite`, which needn't be one of its choices. It returns none if it moves no site. Moves that
+// don't free enough are still proposed, so that another site's search needn't find them again.
+//
+// One site's calls share `is_dead_end`, so that they don't each search the same full satellites.
+// Where all sites need the same bandwidth, that loses nothing, whatever places they start from.
+pub fn make_way(
+  demands: [Demand],
+  spare_kbps: [Int],
+  places: [Int?],
+  site: Int,
+  satellite: Int,
+  edit is_dead_end: List<Bool>,
+) -> List<Int?>? {
+  kbps = demands[site].kbps
+  if kbps > spare_kbps[satellite] { return none }
+
+  var layout = Layout.empty(demands[..site], spare_kbps)
+  for ahead in 0..site { layout.put(ahead, places[ahead]) }
+  if kbps > layout.room.sum() { return none }
+
+  layout.room[satellite] -= kbps
+  if not layout.unload(satellite, edit is_dead_end) {
+    var left_to_others = copy spare_kbps
+    left_to_others[satellite] -= kbps
+    layout.repack([], left_to_others, repack_steps / (demands.size * spare_kbps.size))
+  }
+
+  if layout.places == places[..site] { none } else { layout.places }
 }
 
 // A satellite's room is negative while a search is trying to clear it.
@@ -81,6 +112,30 @@ fn Search.squeeze_in(edit self, edit layout: Layout, site: Int, satellite: Int) 
   false
 }
 
+// Moves sites off a satellite until its room is no longer negative. If it returns false, those that
+// could move have still done so.
+fn Layout.unload(edit self, satellite: Int, edit is_dead_end: List<Bool>) -> Bool {
+  var is_avoided = copy is_dead_end
+  is_avoided[satellite] = true
+  for site in 0..@places.size {
+    if @places[site] != some(satellite) { continue }
+
+    // Each site has its own search, so that several can leave by the same chain of moves.
+    var search = Search { is_tried: is_avoided }
+    @put(site, none)
+    if not search.make_room(edit self, site) {
+      @put(site, satellite)
+      is_avoided = search.is_tried
+    }
+
+    if @room[satellite] >= 0 { return true }
+  }
+
+  // Until now, the satellites that were tried might have had a way out through this one.
+  is_dead_end = is_avoided
+  false
+}
+
 fn Search.move(edit self, edit layout: Layout, site: Int, place: Int?) {
   @undo.push((site, layout.places[site]))
   layout.put(site, place)
@@ -94,14 +149,13 @@ fn Search.roll_back(edit self, edit layout: Layout, moves_to_keep: Int) {
 
 // ## Starting afresh
 
-// Changes to any layout that also has `newcomer`, if it finds one. Moving sites aside can miss one,
-// since it never comes back to a satellite to try moving other sites instead.
-fn Layout.repack(edit self, newcomer: Int, spare_kbps: [Int], steps: Int) {
-  if @demands[newcomer].choices.is_empty() or @demands[newcomer].kbps > @room.sum() { return }
-
-  var sites: List<Int> = [newcomer]
+// Changes to any layout that also has `newcomers`, if it finds one. Moving sites aside can miss
+// one, since it never comes back to a satellite to try moving other sites instead.
+fn Layout.repack(edit self, newcomers: [Int], spare_kbps: [Int], steps: Int) {
+  var sites = copy newcomers
   for site, place in @places {
     if place is not none { sites.push(site) }
+    if sites.size > steps { return }  // Each site takes at least one step.
   }
 
   // With the hardest sites first, a dead end shows early.

@@ -25,6 +25,29 @@ test "a search that can't succeed gives up, and later sites are still served" {
   expect places.map(place => place is not none) == List.filled_by(32, site => site != 30)
 }
 
+// ## Making way
+
+// The last site wants satellite 0.
+fn way_for_last(demands: [Demand], spare_kbps: [Int], places: [Int]) -> List<Int>? {
+  var is_dead_end = List.filled(spare_kbps.size, false)
+  before = places.map(place => some(place))
+  after = try make_way(demands, spare_kbps, before, places.size, 0, edit is_dead_end)
+  after.map(place => place else panic("no site is dropped"))
+}
+
+test "many sites make way by the same chain of moves" {
+  demands = List.filled(20, demand(1, [0, 1])) + List.filled(20, demand(1, [1, 2]))
+  before = List.filled(20, 0) + List.filled(20, 1)
+  expect way_for_last(demands + [demand(20, [])], [20, 20, 20], before)
+    == some(before.map(place => place + 1))
+}
+
+test "two sites make way by trading places" {
+  demands = [demand(7, [0, 1]), demand(4, [0, 1]), demand(6, [])]
+  expect way_for_last(demands, [10, 7], [0, 1]) is some([1, 0])
+  expect way_for_last(demands, [10, 6], [0, 1]) is none
+}
+
 // ## Against trying every way
 
 fn can_all_fit(demands: [Demand], room: [Int]) -> Bool {
