@@ -1,6 +1,6 @@
 // Proposes a satellite for each site, so that a site with several choices doesn't take the only
-// room that another could use. It's only advice, since plan.stet checks each proposal against the
-// rules. Here, sites and satellites are known by their positions in the lists that are passed in.
+// room that another could use. It's only advice, since capacity.stet checks each proposal. Here,
+// sites and satellites are known by their positions in the lists that are passed in.
 
 // `choices` has the satellites that work for the site.
 pub data Demand { kbps: Int, choices: List<Int> }

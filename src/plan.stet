@@ -2,6 +2,7 @@
 part plan_terms
 
 import json { Json }
+import ./capacity { Budget }
 import ./matching { Need, Prospect }
 import ./network { Band, Satellite, Site, Survey }
 import ./packing { Demand }
@@ -87,9 +88,7 @@ pub fn make(dishes: [Dish], satellites: [Satellite], failed_id: Int, margin: Ele
 
   queue = affected_by_priority(dishes, failed_id)
   alternatives = alternatives_to(failed_id, satellites, margin)
-  demands = queue.map(dish => demand_of(dish, alternatives, margin))
-  proposals = packing.propose(demands, alternatives.map(satellite => satellite.spare_kbps))
-  (sites, usage) = allocate(queue, alternatives, margin, proposals)
+  (sites, usage) = allocate(queue, alternatives, margin)
 
   prove usage.map(used => used.satellite) == alternatives
   prove sites.map(entry => entry.site) == queue.map(dish => dish.site)
@@ -166,15 +165,12 @@ fn demand_of(dish: Dish, alternatives: [Satellite], margin: Elevation) -> Demand
   Demand { kbps: dish.site.needed_kbps, choices }
 }
 
-// Each dish in turn is assigned if any satellite works for it and still has room. A proposal only
-// chooses among those, so no mistake in one can break a rule.
+// Each dish in turn is assigned if any satellite works for it and still has room.
 fn allocate(
   queue: [Dish],
   alternatives: [Satellite],
   margin: Elevation,
-  proposals: [Int?],
 ) -> (List<Entry>, List<Usage>) {
-  require proposals.size == queue.size
   proved require has_distinct_ids(alternatives)
 
   claim result.0.size == queue.size
@@ -185,40 +181,47 @@ fn allocate(
 
   claim adds_up(result.1, result.0, alternatives)
 
-  var entries = List<Entry>()
-  var usage = alternatives.map(satellite => Usage { satellite, assigned_kbps: 0 })
-  for turn, dish in queue {
-    invariant entries.size == turn and adds_up(usage, entries, alternatives)
-    invariant every done, entry in entries {
-      entry.site == queue[done].site
-        and is_right(entry.outcome, queue[done], entries[..done], alternatives, margin)
-    }
-
-    outcome = decide(dish, edit usage, margin, proposals[turn])
-    entries.push(Entry { site: dish.site, outcome })
+  budget = Budget {
+    demands: queue.map(dish => demand_of(dish, alternatives, margin)),
+    spare_kbps: alternatives.map(satellite => satellite.spare_kbps),
   }
+
+  places = budget.allocate()
+  fits = budget.would_fit(places)
+
+  entries = List.filled_by(queue.size, turn => Entry {
+    site: queue[turn].site,
+    outcome: outcome_of(queue[turn], places[turn], fits[turn], alternatives, margin),
+  })
+
+  usage = List.filled_by(alternatives.size, at => Usage {
+    satellite: alternatives[at],
+    assigned_kbps: budget.load(places, places.size, at),
+  })
 
   (entries, usage)
 }
 
-fn decide(dish: Dish, edit usage: List<Usage>, margin: Elevation, proposal: Int?) -> Outcome {
-  prospects = usage.map(used => {
-    has_room = dish.site.needed_kbps <= used.satellite.spare_kbps - used.assigned_kbps
-    matching.assess(dish.survey, used.satellite, margin, has_room)
-  })
+// `place` and `fits` go by position in `alternatives`.
+fn outcome_of(
+  dish: Dish,
+  place: Int?,
+  fits: [Bool],
+  alternatives: [Satellite],
+  margin: Elevation,
+) -> Outcome {
+  if place is some(at) {
+    return :assigned(Assignment {
+      satellite_id: alternatives[at].id,
+      bands: matching.shared_bands(dish.survey, alternatives[at]),
+    })
+  }
 
-  chosen = choose(prospects, proposal) else return :unassigned(reason_from(prospects))
-  usage[chosen].assigned_kbps += dish.site.needed_kbps
-  satellite = usage[chosen].satellite
-  :assigned(Assignment {
-    satellite_id: satellite.id,
-    bands: matching.shared_bands(dish.survey, satellite),
-  })
-}
-
-fn choose(prospects: [Prospect], proposal: Int?) -> Int? {
-  if proposal is some(at) and prospects[at].needs.is_empty() { return at }
-  prospects.find_where(prospect => prospect.needs.is_empty())
+  prospects = List.filled_by(
+    alternatives.size,
+    at => matching.assess(dish.survey, alternatives[at], margin, has_room: fits[at]),
+  )
+  :unassigned(reason_from(prospects))
 }
 
 fn reason_from(prospects: [Prospect]) -> Reason {
