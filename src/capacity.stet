@@ -4,15 +4,30 @@ import ./packing { Demand }
 
 // What the sites need, in order of priority, and what the satellites have.
 pub data Budget { demands: List<Demand>, spare_kbps: List<Int> }
+  where (every spare in spare_kbps { spare >= 0 }) and every demand in demands {
+    demand.kbps > 0 and every choice in demand.choices { 0 <= choice < spare_kbps.size }
+  }
 
 // Each site in turn gets a place if any of its choices still has room. A proposal only chooses
 // among those.
 pub fn Budget.allocate(self) -> List<Int?> {
+  claim result.size == @demands.size and @is_layout(result, result.size)
+  claim every site in 0..result.size { @is_served_if_it_can_be(result, site) }
+
   proposals = packing.propose(@demands, @spare_kbps)
   var places = List<Int?>()
   for site, demand in @demands {
+    invariant places.size == site and @is_layout(places, site)
+    invariant every done in 0..site { @is_served_if_it_can_be(places, done) }
+
     open = demand.choices.filter(choice => @has_room(places, site, choice))
+    spec before = places
     places.push(choose(open, proposals[site]))
+    prove every count in 0..=site {
+      every satellite in 0..@spare_kbps.size {
+        @kbps_at(places, count, satellite) == @kbps_at(before, count, satellite)
+      }
+    }
   }
 
   places
@@ -24,13 +39,26 @@ fn choose(open: [Int], proposal: Int?) -> Int? {
 }
 
 // For each site that has no place, whether it would fit on each satellite beside the placed sites
-// ahead of it, if need be with those moved.
+// ahead of it, if need be with those moved. `places` is what `allocate` returned.
 pub fn Budget.would_fit(self, places: [Int?]) -> List<List<Bool>> {
+  proved require @is_layout(places, @demands.size)
+
+  claim result.size == @demands.size
+  claim every site, fits in result {
+    if places[site] is none { @are_sound(fits, places, site) }
+  }
+
   // Each satellite keeps the layout that last made way on it. Going from the last site to the first
   // only takes sites away, so that layout stays valid, and its moves needn't be found again.
   var layouts = List.filled(@spare_kbps.size, copy places)
   var fits = List.filled(@demands.size, List<Bool>())
   for site in reverse 0..@demands.size {
+    invariant fits.size == @demands.size and layouts.size == @spare_kbps.size
+    invariant every layout in layouts { @rearranges(layout, places, site) }
+    invariant every done in site..fits.size {
+      if places[done] is none { @are_sound(fits[done], places, done) }
+    }
+
     if places[site] is none { fits[site] = @fits_of(site, places, edit layouts) }
   }
 
@@ -38,14 +66,25 @@ pub fn Budget.would_fit(self, places: [Int?]) -> List<List<Bool>> {
 }
 
 fn Budget.fits_of(self, site: Int, places: [Int?], edit layouts: List<List<Int?>>) -> List<Bool> {
+  proved require 0 <= site < @demands.size and @is_layout(places, site)
+  proved require every layout in layouts { @rearranges(layout, places, site) }
+
+  claim layouts.size == old layouts.size
+  claim every layout in layouts { @rearranges(layout, places, site) }
+  claim @are_sound(result, places, site)
+
   var fits = List<Bool>(), is_dead_end = List.filled(@spare_kbps.size, false)
   for satellite in 0..@spare_kbps.size {
+    invariant layouts.size == old layouts.size and fits.size == satellite
+    invariant every layout in layouts { @rearranges(layout, places, site) }
+    invariant every done, fit in fits { @is_sound(fit, places, site, done) }
+
     // Room on the site's own choices was sought before it was turned away. If that search missed
     // a tight fit, finding it now would leave the site with no place and no need either.
     fits.push(
-      @has_room(places, site, satellite)
-        or (not @demands[site].choices.has(satellite)
-          and @make_way(edit layouts[satellite], site, satellite, edit is_dead_end))
+      not @demands[site].choices.has(satellite)
+        and (@has_room(places, site, satellite)
+          or @make_way(edit layouts[satellite], site, satellite, edit is_dead_end))
     )
   }
 
@@ -69,10 +108,17 @@ fn Budget.make_way(
 
 // Of the first `count` sites, the same ones are placed, each on one of its choices, and they fit.
 fn Budget.may_replace(self, proposal: [Int?], layout: [Int?], count: Int) -> Bool {
+  proved require 0 <= count <= layout.size and count <= @demands.size
+
+  claim if result { @rearranges(proposal, layout, count) }
+
   if proposal.size < count { return false }
 
   var room = copy @spare_kbps
   for site in 0..count {
+    invariant room.size == @spare_kbps.size
+      and every at, kbps in room { kbps == @spare_kbps[at] - @kbps_at(proposal, site, at) }
+
     if (proposal[site] is none) != (layout[site] is none) { return false }
     satellite = proposal[site] else continue
     if not @demands[site].choices.has(satellite) { return false }
@@ -88,10 +134,68 @@ fn Budget.has_room(self, places: [Int?], site: Int, satellite: Int) -> Bool {
 
 // The bandwidth that the first `count` sites take on a satellite.
 pub fn Budget.load(self, places: [Int?], count: Int, satellite: Int) -> Int {
+  claim result == @kbps_at(places, count, satellite)
+
   var total = 0
   for site in 0..count {
     if places[site] == some(satellite) { total += @demands[site].kbps }
   }
 
   total
+}
+
+// ## The terms that the claims use
+
+pub spec fn Budget.kbps_at(self, places: [Int?], count: Int, satellite: Int) -> Int {
+  claim result >= 0
+
+  if count <= 0 { return 0 }
+  last = count - 1
+  is_there =
+    last < places.size and last < @demands.size and places[last] is some(at) and at == satellite
+  @kbps_at(places, last, satellite) + if is_there { @demands[last].kbps } else { 0 }
+}
+
+// Of the first `count` sites, those that are placed are on one of their choices, and they all fit.
+pub spec fn Budget.is_layout(self, places: [Int?], count: Int) -> Bool {
+  0 <= count <= places.size
+    and count <= @demands.size
+    and (every site in 0..count {
+      if places[site] is some(at) { @demands[site].choices.has(at) }
+    })
+    and every satellite, spare in @spare_kbps { @kbps_at(places, count, satellite) <= spare }
+}
+
+pub spec fn Budget.rearranges(self, moved: [Int?], places: [Int?], count: Int) -> Bool {
+  @is_layout(moved, count)
+    and count <= places.size
+    and every site in 0..count { (moved[site] is none) == (places[site] is none) }
+}
+
+pub spec fn Budget.leaves_room(self, places: [Int?], site: Int, satellite: Int) -> Bool {
+  0 <= site < @demands.size
+    and 0 <= satellite < @spare_kbps.size
+    and @kbps_at(places, site, satellite) + @demands[site].kbps <= @spare_kbps[satellite]
+}
+
+pub spec fn Budget.is_served_if_it_can_be(self, places: [Int?], site: Int) -> Bool {
+  0 <= site < places.size
+    and site < @demands.size
+    and (places[site] is not none
+      or every choice in @demands[site].choices { not @leaves_room(places, site, choice) })
+}
+
+// A fit is real, and none is missed that takes no moves. A site's own choices are left to
+// `allocate`.
+pub spec fn Budget.is_sound(self, fits: Bool, places: [Int?], site: Int, satellite: Int) -> Bool {
+  if @demands.get(site) is some(demand) and demand.choices.has(satellite) { return not fits }
+  if not fits { return not @leaves_room(places, site, satellite) }
+  any moved: List<Int?> {
+    @rearranges(moved, places, site) and @leaves_room(moved, site, satellite)
+  }
+}
+
+pub spec fn Budget.are_sound(self, fits: [Bool], places: [Int?], site: Int) -> Bool {
+  fits.size == @spare_kbps.size
+    and every satellite, fit in fits { @is_sound(fit, places, site, satellite) }
 }

@@ -86,11 +86,24 @@ pub fn make(dishes: [Dish], satellites: [Satellite], failed_id: Int, margin: Ele
     }
   }
 
+  // Where a prospect doesn't list capacity, the site and the assigned sites ahead of it can all
+  // fit.
+  claim promises_only_real_room(
+    result.sites,
+    dishes,
+    result.satellites.map(used => used.satellite),
+    margin,
+  )
+
   queue = affected_by_priority(dishes, failed_id)
   alternatives = alternatives_to(failed_id, satellites, margin)
   (sites, usage) = allocate(queue, alternatives, margin)
 
   prove usage.map(used => used.satellite) == alternatives
+  prove promises_only_real_room(sites, dishes, usage.map(used => used.satellite), margin) by {
+    holds_for_all_dishes(sites, queue, dishes, alternatives, margin)
+  }
+
   prove sites.map(entry => entry.site) == queue.map(dish => dish.site)
   prove every turn, entry in sites {
     dishes.has(queue[turn]) and match entry.outcome {
@@ -156,6 +169,8 @@ fn alternatives_to(failed_id: Int, satellites: [Satellite], margin: Elevation) -
 }
 
 fn demand_of(dish: Dish, alternatives: [Satellite], margin: Elevation) -> Demand {
+  claim is_demand_of(result, dish, alternatives, margin)
+
   var choices = List<Int>()
   for at, satellite in alternatives {
     prospect = matching.assess(dish.survey, satellite, margin, has_room: true)
@@ -180,6 +195,7 @@ fn allocate(
   }
 
   claim adds_up(result.1, result.0, alternatives)
+  claim promises_only_real_room(result.0, queue, alternatives, margin)
 
   budget = Budget {
     demands: queue.map(dish => demand_of(dish, alternatives, margin)),
@@ -198,6 +214,26 @@ fn allocate(
     satellite: alternatives[at],
     assigned_kbps: budget.load(places, places.size, at),
   })
+
+  prove describes(budget, queue, alternatives, margin)
+  prove follows(entries, places, queue, alternatives)
+  prove every count in 0..=entries.size {
+    every at, satellite in alternatives {
+      kbps_on(satellite.id, entries[..count]) == budget.kbps_at(places, count, at)
+    }
+  } by {
+    loads_agree(budget, entries, places, queue, alternatives, count, at)
+  }
+
+  prove every turn, dish in queue {
+    every at, satellite in alternatives {
+      if places[turn] is none and fits[turn][at] {
+        can_all_fit(dish.site, satellite.id, entries[..turn], queue, alternatives, margin)
+      }
+    }
+  } by {
+    fit_is_real(budget, entries, places, queue, alternatives, margin, turn, at)
+  }
 
   (entries, usage)
 }

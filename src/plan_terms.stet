@@ -45,7 +45,8 @@ spec fn is_sound(
   }
 }
 
-// The reason isn't blank, and each prospect lists just what the dish needs for that satellite.
+// The reason isn't blank, and each prospect lists just the work that the dish needs for that
+// satellite. It doesn't list capacity if there's room with the sites ahead where they are.
 spec fn is_true(
   reason: Reason,
   dish: Dish,
@@ -63,9 +64,89 @@ spec fn is_true(
       any satellite in satellites {
         satellite.id == prospect.satellite_id
           and matching.are_true_needs(prospect.needs, dish.survey, satellite, margin)
-          and prospect.needs.has(:capacity) == not has_room_for(satellite, dish, ahead)
+          and not (prospect.needs.has(:capacity) and has_room_for(satellite, dish, ahead))
       }
     }
+}
+
+spec fn promises_only_real_room(
+  entries: [Entry],
+  dishes: [Dish],
+  alternatives: [Satellite],
+  margin: Elevation,
+) -> Bool {
+  opaque
+
+  every turn, entry in entries {
+    if entry.outcome is :unassigned(reason) {
+      every prospect in reason.prospects {
+        prospect.needs.has(:capacity)
+          or can_all_fit(
+            entry.site,
+            prospect.satellite_id,
+            entries[..turn],
+            dishes,
+            alternatives,
+            margin,
+          )
+      }
+    }
+  }
+}
+
+// The site could be on this satellite, with every assigned site ahead on one that works for it.
+spec fn can_all_fit(
+  site: Site,
+  satellite_id: Int,
+  ahead: [Entry],
+  dishes: [Dish],
+  alternatives: [Satellite],
+  margin: Elevation,
+) -> Bool {
+  opaque
+
+  alternatives.any(satellite => satellite.id == satellite_id) and any moved: List<Int?> {
+    keeps_all_served(moved, ahead, dishes, alternatives, margin)
+      and overloads_none(moved, site, satellite_id, ahead, alternatives)
+  }
+}
+
+// For each of the sites ahead, `moved` has a position in `alternatives`.
+spec fn keeps_all_served(
+  moved: [Int?],
+  ahead: [Entry],
+  dishes: [Dish],
+  alternatives: [Satellite],
+  margin: Elevation,
+) -> Bool {
+  moved.size >= ahead.size and every turn, entry in ahead {
+    if entry.outcome is :assigned(_) {
+      moved[turn] is some(at) and 0 <= at < alternatives.size and any dish in dishes {
+        dish.site == entry.site and matching.is_workable(dish.survey, alternatives[at], margin)
+      }
+    }
+  }
+}
+
+spec fn overloads_none(
+  moved: [Int?],
+  site: Site,
+  satellite_id: Int,
+  ahead: [Entry],
+  alternatives: [Satellite],
+) -> Bool {
+  every at, satellite in alternatives {
+    kbps_moved_to(at, moved, ahead)
+        + (if satellite.id == satellite_id { site.needed_kbps } else { 0 })
+      <= satellite.spare_kbps
+  }
+}
+
+spec fn kbps_moved_to(at: Int, moved: [Int?], entries: [Entry]) -> Int {
+  entry = entries.last() else return 0
+  turn = entries.size - 1
+  is_there = turn < moved.size and moved[turn] is some(place) and place == at
+  kbps_moved_to(at, moved, entries[..turn]) + if is_there { entry.site.needed_kbps } else { 0 }
 }
 
 spec fn is_right(
@@ -89,6 +170,20 @@ spec fn adds_up(usage: [Usage], entries: [Entry], alternatives: [Satellite]) -> 
       and used.assigned_kbps == kbps_on(used.satellite.id, entries)
       and 0 <= used.assigned_kbps <= used.satellite.spare_kbps
   }
+}
+
+// Adding the sites that aren't affected spoils no fit.
+proof fn holds_for_all_dishes(
+  entries: [Entry],
+  queue: [Dish],
+  dishes: [Dish],
+  alternatives: [Satellite],
+  margin: Elevation,
+) {
+  require every dish in queue { dishes.has(dish) }
+  require promises_only_real_room(entries, queue, alternatives, margin)
+
+  claim promises_only_real_room(entries, dishes, alternatives, margin)
 }
 
 // Leaving out the failed satellite and the low ones changes no outcome.
@@ -115,5 +210,125 @@ proof fn holds_for_all_satellites(
       assignment.satellite_id != failed_id and is_sound(assignment, dish, satellites, margin)
     :unassigned(reason) => is_true(reason, dish, ahead, satellites, margin)
       and has_nowhere(dish, ahead, satellites, failed_id, margin)
+  }
+}
+
+// ## From capacity.stet's terms to these
+
+spec fn describes(
+  budget: Budget,
+  queue: [Dish],
+  alternatives: [Satellite],
+  margin: Elevation,
+) -> Bool {
+  budget.demands.size == queue.size
+    and budget.spare_kbps.size == alternatives.size
+    and (every at, satellite in alternatives { budget.spare_kbps[at] == satellite.spare_kbps })
+    and every turn, dish in queue {
+      is_demand_of(budget.demands[turn], dish, alternatives, margin)
+    }
+}
+
+spec fn is_demand_of(
+  demand: Demand,
+  dish: Dish,
+  alternatives: [Satellite],
+  margin: Elevation,
+) -> Bool {
+  demand.kbps == dish.site.needed_kbps and every at, satellite in alternatives {
+    demand.choices.has(at) == matching.is_workable(dish.survey, satellite, margin)
+  }
+}
+
+spec fn follows(
+  entries: [Entry],
+  places: [Int?],
+  queue: [Dish],
+  alternatives: [Satellite],
+) -> Bool {
+  entries.size == queue.size and places.size == queue.size and every turn, entry in entries {
+    entry.site == queue[turn].site and match entry.outcome {
+      :assigned(to) => places[turn] is some(at)
+        and 0 <= at < alternatives.size
+        and alternatives[at].id == to.satellite_id
+      :unassigned(_) => places[turn] is none
+    }
+  }
+}
+
+spec fn has_sizes_of(budget: Budget, entries: [Entry]) -> Bool {
+  budget.demands.size == entries.size
+    and every turn, entry in entries { budget.demands[turn].kbps == entry.site.needed_kbps }
+}
+
+proof fn moved_loads_agree(budget: Budget, entries: [Entry], moved: [Int?], count: Int, at: Int) {
+  require has_sizes_of(budget, entries) and 0 <= count <= entries.size
+
+  claim kbps_moved_to(at, moved, entries[..count]) == budget.kbps_at(moved, count, at)
+
+  if count > 0 { moved_loads_agree(budget, entries, moved, count - 1, at) }
+}
+
+proof fn loads_agree(
+  budget: Budget,
+  entries: [Entry],
+  places: [Int?],
+  queue: [Dish],
+  alternatives: [Satellite],
+  count: Int,
+  at: Int,
+) {
+  require has_sizes_of(budget, entries) and follows(entries, places, queue, alternatives)
+  require 0 <= count <= entries.size and 0 <= at < alternatives.size
+  require has_distinct_ids(alternatives)
+
+  claim kbps_on(alternatives[at].id, entries[..count]) == budget.kbps_at(places, count, at)
+
+  if count > 0 {
+    loads_agree(budget, entries, places, queue, alternatives, count - 1, at)
+  }
+}
+
+proof fn fit_is_real(
+  budget: Budget,
+  entries: [Entry],
+  places: [Int?],
+  queue: [Dish],
+  alternatives: [Satellite],
+  margin: Elevation,
+  turn: Int,
+  at: Int,
+) {
+  require describes(budget, queue, alternatives, margin)
+  require follows(entries, places, queue, alternatives) and has_distinct_ids(alternatives)
+  require 0 <= turn < entries.size and 0 <= at < alternatives.size
+  require budget.is_sound(true, places, turn, at)
+
+  claim can_all_fit(
+    queue[turn].site,
+    alternatives[at].id,
+    entries[..turn],
+    queue,
+    alternatives,
+    margin,
+  )
+
+  prove every moved: List<Int?> {
+    if budget.rearranges(moved, places, turn) and budget.leaves_room(moved, turn, at) {
+      keeps_all_served(moved, entries[..turn], queue, alternatives, margin)
+        and overloads_none(
+          moved,
+          queue[turn].site,
+          alternatives[at].id,
+          entries[..turn],
+          alternatives,
+        )
+    }
+  } by {
+    prove every other in 0..alternatives.size {
+      kbps_moved_to(other, moved, entries[..turn]) == budget.kbps_at(moved, turn, other)
+    } by {
+      moved_loads_agree(budget, entries, moved, turn, other)
+    }
   }
 }
