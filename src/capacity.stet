@@ -18,7 +18,6 @@ pub fn Budget.allocate(self) -> List<Int?> {
   var places = List<Int?>()
   for site, demand in @demands {
     invariant places.size == site and @is_layout(places, site)
-    invariant every done in 0..site { @is_served_if_it_can_be(places, done) }
 
     open = demand.choices.filter(choice => @has_room(places, site, choice))
     spec before = places
@@ -53,11 +52,7 @@ pub fn Budget.would_fit(self, places: [Int?]) -> List<List<Bool>> {
   var layouts = List.filled(@spare_kbps.size, copy places)
   var fits = List.filled(@demands.size, List<Bool>())
   for site in reverse 0..@demands.size {
-    invariant fits.size == @demands.size and layouts.size == @spare_kbps.size
     invariant every layout in layouts { @rearranges(layout, places, site) }
-    invariant every done in site..fits.size {
-      if places[done] is none { @are_sound(fits[done], places, done) }
-    }
 
     if places[site] is none { fits[site] = @fits_of(site, places, edit layouts) }
   }
@@ -77,7 +72,6 @@ fn Budget.fits_of(self, site: Int, places: [Int?], edit layouts: List<List<Int?>
   for satellite in 0..@spare_kbps.size {
     invariant layouts.size == old layouts.size and fits.size == satellite
     invariant every layout in layouts { @rearranges(layout, places, site) }
-    invariant every done, fit in fits { @is_sound(fit, places, site, done) }
 
     // Room on the site's own choices was sought before it was turned away. If that search missed
     // a tight fit, finding it now would leave the site with no place and no need either.

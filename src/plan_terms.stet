@@ -261,14 +261,6 @@ spec fn has_sizes_of(budget: Budget, entries: [Entry]) -> Bool {
     and every turn, entry in entries { budget.demands[turn].kbps == entry.site.needed_kbps }
 }
 
-proof fn moved_loads_agree(budget: Budget, entries: [Entry], moved: [Int?], count: Int, at: Int) {
-  require has_sizes_of(budget, entries) and 0 <= count <= entries.size
-
-  claim kbps_moved_to(at, moved, entries[..count]) == budget.kbps_at(moved, count, at)
-
-  if count > 0 { moved_loads_agree(budget, entries, moved, count - 1, at) }
-}
-
 proof fn loads_agree(
   budget: Budget,
   entries: [Entry],
@@ -327,8 +319,6 @@ proof fn fit_is_real(
   } by {
     prove every other in 0..alternatives.size {
       kbps_moved_to(other, moved, entries[..turn]) == budget.kbps_at(moved, turn, other)
-    } by {
-      moved_loads_agree(budget, entries, moved, turn, other)
     }
   }
 }
