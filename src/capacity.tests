@@ -1,3 +1,5 @@
+import random
+
 test "a proposal is refused if it drops, adds or misplaces a site, or overloads a satellite" {
   budget = Budget {
     demands: List.filled(3, Demand { kbps: 10, choices: [0, 1, 2] }),
@@ -9,4 +11,35 @@ test "a proposal is refused if it drops, adds or misplaces a site, or overloads 
 
   wrong: List<List<Int?>> = [[2], [2, none, none], [0, 1, 2], [0, 3, none], [2, 2, none]]
   for proposal in wrong { expect not budget.may_replace(proposal, layout, 3) }
+}
+
+// With few choices among many satellites, room takes long chains of moves, and many are dead ends.
+test "a site of the common size is said to fit just where it would be placed after the work" {
+  var rng = random.new(5)
+  for _ in 0..30 {
+    demands = List.filled_by(40, _ => {
+      count = rng.below(4)
+      Demand { kbps: 10, choices: Set.of(List.filled_by(count, _ => rng.below(12))).keys() }
+    })
+
+    budget = Budget { demands, spare_kbps: List.filled_by(12, _ => 5 + rng.below(30)) }
+    places = budget.allocate()
+
+    var ahead = List<Demand>()
+    for site, fits in budget.would_fit(places) {
+      if places[site] is not none {
+        ahead.push(demands[site])
+        continue
+      }
+
+      expect fits == List.filled_by(12, satellite => {
+        after_work = Budget {
+          ..budget,
+          demands: ahead + [Demand { kbps: 10, choices: [satellite] }],
+        }
+
+        after_work.allocate().all(place => place is not none)
+      })
+    }
+  }
 }

@@ -101,6 +101,26 @@ def check_plan(alternatives, sites, surveys):
     return len(sites) - len(unassigned)
 
 
+def check_capacity_of_one_size(alternatives, surveys, kbps):
+    """A site fits on a satellite if a chain of moves leads from it to one that has a free seat."""
+    seats = {satellite["id"]: satellite["spare_kbps"] // kbps for satellite in alternatives}
+    ways_off = {id: set() for id in seats}
+    fits_by_moving = 0
+    for entry in call("GET", PLAN)["sites"]:
+        survey, outcome = surveys[entry["site"]["id"]], entry["outcome"]
+        if outcome["status"] == "assigned":
+            seats[outcome["satellite_id"]] -= 1
+            ways_off[outcome["satellite_id"]] |= {s["id"] for s in alternatives if works(survey, s)}
+            continue
+
+        fits = {id for id in seats if seats[id] > 0}
+        while more := {id for id in seats.keys() - fits if ways_off[id] & fits}:
+            fits |= more
+            fits_by_moving += len(more)
+        assert {p["satellite_id"] for p in outcome["prospects"] if "capacity" not in p["needs"]} == fits, entry
+    assert fits_by_moving > 0
+
+
 def main():
     satellites = [call("POST", "/satellites", new_satellite(n), 201) for n in range(SATELLITES)]
     sites = [call("POST", "/sites", new_site(n), 201) for n in range(SITES)]
@@ -120,6 +140,11 @@ def main():
     with ThreadPoolExecutor(4) as installers:
         plans = list(installers.map(lambda _: call("GET", PLAN), range(4)))
     assert all(plan == plans[0] for plan in plans)
+
+    # Where all sites need the same bandwidth, capacity is listed exactly, even at this size.
+    sites = [call("PATCH", f"/sites/{site['id']}", {"needed_kbps": 5000}) for site in sites]
+    assert 0 < check_plan(alternatives, sites, surveys) < SITES
+    check_capacity_of_one_size(alternatives, surveys, 5000)
 
     # With no room at all, every site has a reason for every satellite, which is the largest reply.
     alternatives = [call("PATCH", f"/satellites/{s['id']}", {"spare_kbps": 0}) for s in alternatives]
