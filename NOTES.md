@@ -1,12 +1,7 @@
 # Notes
 
 ## Open questions for the owner
-- **What makes a site "need a visit"?** Here it means that something isn't known: the dish has no survey, or its survey leaves out the satellite's direction. An unrecorded direction is never taken for open sky. Turning an assigned dish toward its new satellite isn't listed as a visit.
-- **How large is the required margin?** The spec gives no figure, so each request for a plan states one, in degrees. There's no default.
-- **Are heights angles?** Hills and trees are recorded in degrees above level, as seen from the dish. So a plan says how many degrees a site is short by, and not how many metres of mast it needs.
-- **Is one pair of pointing angles enough for the whole island?** It's taken to be. Across a wide group of islands it wouldn't be. Satellites and surveys both have to use true north.
-- **Is part of a site's bandwidth better than none?** A site gets all that it needs from one satellite, or nothing. A smaller site further down the order may then use what it couldn't.
-- **Should moving a site use up spare capacity?** It doesn't. A plan reserves nothing, and `spare_kbps` is only ever what an engineer entered. After really moving sites to a satellite, an engineer has to lower its figure, or the next plan offers that room again.
+- **Should work for one satellite come before capacity on another?** Say that a site lacks only capacity on Ku, and only a part for Ka. Both prospects are shown, but by the order below its `needs` is `capacity`, and so is its list of work. So rule 7 is taken to be about each prospect. If it's meant across satellites, prospects without `capacity` should come first.
 
 ## Rules that must always hold
 1. No dish is sent to a satellite that doesn't clear its recorded horizon by the required margin, even where the obstruction spans north.
@@ -14,10 +9,18 @@
 3. No satellite is assigned more bandwidth than it has spare.
 4. Every affected site appears in the plan exactly once, with either an assignment or a reason.
 5. No site is turned away from a satellite because a site of lower priority took the room.
-6. A site is only told that it needs a visit, a part, a mast or capacity if it does.
-7. Only engineers change satellites, priorities and bandwidths, and strangers see nothing.
+6. A site is only told that it needs a visit, a part or a mast if it does.
+7. Within the limit that README.md gives, no site is told to buy capacity on a satellite when work at the site would be enough to use it.
+8. When a prospect doesn't list capacity, the site and every assigned site ahead of it can really fit.
+9. Only engineers change satellites, priorities and bandwidths, and strangers see nothing.
 
 ## Other rules
+- A site needs a visit if its dish has no survey, or its survey leaves out the satellite's direction. An unrecorded direction is never taken for open sky. Turning an assigned dish toward its new satellite isn't a visit.
+- Each request for a plan states the margin, in degrees. There's no default.
+- Hills and trees are recorded in degrees above level, as seen from the dish. So a plan says how many degrees a site is short by, and not how many metres of mast it needs.
+- A satellite has one pair of pointing angles for the whole island. Satellites and surveys both use true north.
+- A site gets all that it needs from one satellite, or nothing. A smaller site further down the order may then use what it couldn't.
+- A plan reserves nothing, and `spare_kbps` is only ever what an engineer entered. After really moving sites to a satellite, an engineer has to lower its figure, or the next plan offers that room again.
 - Clearing the horizon by exactly the margin is enough.
 - An arc includes both of its ends, and where arcs meet or overlap the highest counts. 0 and 360 are the same direction.
 - An arc with no width is refused, since 90 to 90 could mean a pole or the whole horizon. The whole horizon is 0 to 360.
@@ -26,7 +29,6 @@
 - A satellite's bands share one spare capacity.
 - Within a priority, the site that was entered first goes first.
 - A site may be put on a different satellite to make room for a later one, but never loses its place to it.
-- The search for such room is complete if all sites need the same bandwidth, or for up to 10 sites on 4 alternatives. Otherwise it's limited to a fixed number of steps, and can miss a tight fit.
 - A site's easiest prospect has the fewest needs. Among those, capacity comes before a visit, then a part, then a mast, and a smaller shortfall before a larger one.
 - Each site's needs are judged alone, at its turn. Two sites may both be told that a part would do, when there's only room for one.
 - A plan isn't saved. It's made from the data as it stands, and the same data gives the same plan.

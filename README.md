@@ -45,6 +45,8 @@ Each takes a bearer token, apart from `GET /healthz`. An engineer may do all tha
 - Angles are degrees, with up to two decimal places. Azimuths run from 0 to 360, clockwise from true north, and elevations from 0 to 90.
 - A horizon is a list of arcs, each running clockwise from `from` to `to`. Record open sky too, with an elevation of 0, since a direction that's left out takes a visit.
 - An unassigned site has `prospects`, which say what it would need for each alternative, easiest first. Its own `needs` are the first one's.
+- A prospect lists `capacity` if the site wouldn't fit on that satellite beside the assigned sites ahead of it, even with those moved among the satellites that work for them. Later sites don't count.
+- The search for room is exact if all sites need the same bandwidth, and for up to 10 sites on 4 alternatives. Beyond that limit it may miss a tight fit, and so turn a site away or list `capacity`. It never leaves `capacity` out when there's no fit.
 
 ## What's proved, and what's tested
 
@@ -52,11 +54,13 @@ Proved of the planner, for any sites, surveys, satellites and margin that it's g
 - An assigned satellite isn't the failed one, shares a band with the dish, and clears the recorded horizon by the margin, including arcs that span north.
 - No satellite is assigned more than its spare capacity, and the totals that are shown are true.
 - Every affected site appears exactly once, with an assignment or at least one need.
-- Sites are in order of priority. One is only left unassigned if no satellite that works for it has room beside the sites ahead of it.
-- A prospect lists a visit, a part, a mast or capacity exactly when the site needs that for the satellite.
+- Sites are in order of priority. One is only left unassigned if no satellite that works for it has room beside the sites ahead of it, where the plan puts them.
+- A prospect lists a visit, a part or a mast exactly when the site needs that for the satellite.
+- If a prospect doesn't list capacity, there's a way to fit the site on that satellite, and every assigned site ahead of it on one that works for it.
+- If a prospect lists capacity, the satellite has no room beside the sites ahead, where the plan puts them. That moving them wouldn't help is only tested.
 
 Only tested:
-- Rearranging sites to fit more in. It's compared with trying every way, on small networks. The rules above hold whatever it proposes.
+- That the search for room misses nothing within its limit, for assignments and for prospects. It's compared with trying every way on small networks, and with exact models on large ones of one bandwidth. What it proposes is checked on every call, so the rules above hold regardless.
 - Which prospect is easiest, the `short_by` that a plan shows, and the lists of work.
 - Saving and loading the data, the JSON, the roles, and requests that race.
 - Size. At the quotas (2,000 sites, 720 arcs each and 50 satellites) a plan takes under 2 seconds, and the server about 400 MB.
