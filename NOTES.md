@@ -8,7 +8,7 @@
 2. No dish is sent to the satellite that failed, or to a band that the dish or the satellite lacks.
 3. No satellite is assigned more bandwidth than it has spare.
 4. Every affected site appears in the plan exactly once, with either an assignment or a reason.
-5. No site is turned away from a satellite because a site of lower priority took the room.
+5. No site is turned away from a satellite because a site of lower priority took the room. Whether a site is assigned never depends on the sites after it.
 6. A site is only told that it needs a visit, a part or a mast if it does.
 7. Within the limit that README.md gives, no site is told to buy capacity on a satellite when work at the site would be enough to use it.
 8. When a prospect doesn't list capacity, the site and every assigned site ahead of it can really fit.

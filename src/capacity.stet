@@ -3,38 +3,78 @@
 import ./packing { Demand }
 
 // What the sites need, in order of priority, and what the satellites have.
-pub data Budget { demands: List<Demand>, spare_kbps: List<Int> }
+pub data Budget { demands: [Demand], spare_kbps: [Int] }
   where (every spare in spare_kbps { spare >= 0 }) and every demand in demands {
     demand.kbps > 0 and every choice in demand.choices { 0 <= choice < spare_kbps.size }
   }
 
-// Each site in turn gets a place if any of its choices still has room. A proposal only chooses
-// among those.
+// Each site's turn settles for good whether it's served, and sees none of the sites after it.
 pub fn Budget.allocate(self) -> List<Int?> {
   claim result.size == @demands.size and @is_layout(result, result.size)
   claim every site in 0..result.size { @is_served_if_it_can_be(result, site) }
 
-  proposals = packing.propose(@demands, @spare_kbps)
   var places = List<Int?>()
-  for site, demand in @demands {
-    invariant places.size == site and @is_layout(places, site)
+  for site in 0..@demands.size {
+    invariant places.size == site and @is_fair(places)
 
-    open = demand.choices.filter(choice => @has_room(places, site, choice))
-    spec before = places
-    places.push(choose(open, proposals[site]))
-    prove every count in 0..=site {
-      every satellite in 0..@spare_kbps.size {
-        @kbps_at(places, count, satellite) == @kbps_at(before, count, satellite)
-      }
-    }
+    proof first_is_as_fair(self, site + 1, places)
+    places = @first(site + 1).take_turn(places)
+    proof first_is_as_fair(self, site + 1, places)
   }
 
   places
 }
 
-fn choose(open: [Int], proposal: Int?) -> Int? {
-  if proposal is some(satellite) and open.has(satellite) { return satellite }
-  open.first()
+fn Budget.first(self, count: Int) -> Budget { Budget { ..self, demands: @demands[..count] } }
+
+// Adds the last site to `places`, which has those ahead of it. If its proposal is refused, it still
+// gets any room that takes no moves.
+fn Budget.take_turn(self, places: [Int?]) -> List<Int?> {
+  proved require places.size + 1 == @demands.size and @is_fair(places)
+
+  claim result.size == @demands.size and @is_fair(result)
+  claim every site, place in places { (result[site] is none) == (place is none) }
+
+  site = places.size
+  if packing.propose(@demands, @spare_kbps, places) is some(proposal)
+      and proposal.size == site + 1
+      and @may_replace(proposal, places + [proposal[site]], site + 1)
+      and @passes_over_none(proposal) {
+    return proposal
+  }
+
+  unmoved = places + [@demands[site].choices.first_where(choice => @has_room(places, site, choice))]
+  prove every count in 0..=site {
+    every satellite in 0..@spare_kbps.size {
+      @kbps_at(unmoved, count, satellite) == @kbps_at(places, count, satellite)
+    }
+  }
+
+  unmoved
+}
+
+// Moves could open up room for a site that was turned away when its own search missed a tight fit.
+// They're refused, since that site could only have the room by taking it back from others.
+fn Budget.passes_over_none(self, places: [Int?]) -> Bool {
+  proved require @is_layout(places, @demands.size)
+
+  claim if result {
+    every site in 0..@demands.size { @is_served_if_it_can_be(places, site) }
+  }
+
+  var room = copy @spare_kbps
+  for site, demand in @demands {
+    invariant room.size == @spare_kbps.size
+      and every at, kbps in room { kbps == @spare_kbps[at] - @kbps_at(places, site, at) }
+
+    if places[site] is some(satellite) {
+      room[satellite] -= demand.kbps
+    } else if demand.choices.any(choice => room[choice] >= demand.kbps) {
+      return false
+    }
+  }
+
+  true
 }
 
 // For each site that has no place, whether it would fit on each satellite beside the placed sites
@@ -179,6 +219,11 @@ pub spec fn Budget.is_served_if_it_can_be(self, places: [Int?], site: Int) -> Bo
       or every choice in @demands[site].choices { not @leaves_room(places, site, choice) })
 }
 
+spec fn Budget.is_fair(self, places: [Int?]) -> Bool {
+  @is_layout(places, places.size)
+    and every site in 0..places.size { @is_served_if_it_can_be(places, site) }
+}
+
 // A fit is real, and none is missed that takes no moves. A site's own choices are left to
 // `allocate`.
 pub spec fn Budget.is_sound(self, fits: Bool, places: [Int?], site: Int, satellite: Int) -> Bool {
@@ -192,4 +237,17 @@ pub spec fn Budget.is_sound(self, fits: Bool, places: [Int?], site: Int, satelli
 pub spec fn Budget.are_sound(self, fits: [Bool], places: [Int?], site: Int) -> Bool {
   fits.size == @spare_kbps.size
     and every satellite, fit in fits { @is_sound(fit, places, site, satellite) }
+}
+
+proof fn first_is_as_fair(budget: Budget, size: Int, places: [Int?]) {
+  require places.size <= size <= budget.demands.size
+
+  claim budget.first(size).is_fair(places) == budget.is_fair(places)
+
+  prove every count in 0..=places.size {
+    every satellite in 0..budget.spare_kbps.size {
+      budget.first(size).kbps_at(places, count, satellite)
+        == budget.kbps_at(places, count, satellite)
+    }
+  }
 }

@@ -13,6 +13,13 @@ test "a proposal is refused if it drops, adds or misplaces a site, or overloads 
   for proposal in wrong { expect not budget.may_replace(proposal, layout, 3) }
 }
 
+test "a proposal is refused if a site that was turned away would have room at its turn" {
+  demands = [4, 4, 7, 1].map(kbps => Demand { kbps, choices: [0, 1] })
+  budget = Budget { demands, spare_kbps: [9, 7] }
+  expect budget.passes_over_none([0, 1, none, 0])
+  expect not budget.passes_over_none([0, 0, none, 1])
+}
+
 // With few choices among many satellites, room takes long chains of moves, and many are dead ends.
 test "a site of the common size is said to fit just where it would be placed after the work" {
   var rng = random.new(5)

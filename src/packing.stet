@@ -5,25 +5,25 @@
 // `choices` has the satellites that work for the site.
 pub data Demand { kbps: Int, choices: List<Int> }
 
-// Fitting sites of mixed sizes can take exponential time, so they share this many steps. That's
-// enough to try every way for 10 sites on 4 satellites, both in `propose` and in `make_way`. It
-// isn't a time limit, so that the same network always gets the same plan.
+// Fitting sites of mixed sizes can take exponential time, so a search gets only a share of this
+// many steps. That's enough to try every way for 10 sites on 4 satellites, both in `propose` and in
+// `make_way`. It isn't a time limit, so that the same network always gets the same plan.
 const repack_steps = 20_000_000
 
-// `demands` is in order of priority. A site that has been placed may be moved to make room for a
-// later one, but is never dropped.
-pub fn propose(demands: [Demand], spare_kbps: [Int]) -> List<Int?> {
-  claim result.size == demands.size
-
+// Proposes places that also serve the last of `demands`, where `places` has the sites ahead of it.
+// Those that are placed may be moved to make room, but are never dropped.
+pub fn propose(demands: [Demand], spare_kbps: [Int], places: [Int?]) -> List<Int?>? {
+  site = places.size
+  demand = demands[site]
   var layout = Layout.empty(demands, spare_kbps)
-  for site, demand in demands {
-    var search = Search { is_tried: List.filled(spare_kbps.size, false) }
-    if search.make_room(edit layout, site) { continue }
-    if demand.choices.is_empty() or demand.kbps > layout.room.sum() { continue }
-    layout.repack([site], spare_kbps, repack_steps / demands.size)
-  }
+  for ahead, place in places { layout.put(ahead, place) }
 
-  layout.places
+  var search = Search { is_tried: List.filled(spare_kbps.size, false) }
+  if search.make_room(edit layout, site) { return layout.places }
+  if demand.choices.is_empty() or demand.kbps > layout.room.sum() { return none }
+
+  layout.repack([site], spare_kbps, repack_steps / demands.size)
+  if layout.places[site] is none { none } else { layout.places }
 }
 
 // Proposes other places for the sites ahead of `site`, when `places` leaves it too little room on

@@ -2,26 +2,36 @@ import random
 
 fn demand(kbps: Int, choices: [Int]) -> Demand { Demand { kbps, choices: copy choices } }
 
+// Takes each site's proposal as it comes, with none of capacity.stet's checks.
+fn in_turn(demands: [Demand], spare_kbps: [Int]) -> List<Int?> {
+  var places = List<Int?>()
+  for site in 0..demands.size {
+    places = propose(demands[..site + 1], spare_kbps, places) else (places + [none])
+  }
+
+  places
+}
+
 test "a site with a choice makes way for one with none" {
-  expect propose([demand(10, [0, 1]), demand(10, [0]), demand(10, [1])], [10, 10])
+  expect in_turn([demand(10, [0, 1]), demand(10, [0]), demand(10, [1])], [10, 10])
     == [some(1), some(0), none]
 }
 
 test "several small sites make way for a large one" {
-  expect propose([demand(3, [0, 1]), demand(3, [0, 1]), demand(10, [0])], [10, 6])
+  expect in_turn([demand(3, [0, 1]), demand(3, [0, 1]), demand(10, [0])], [10, 6])
     == [some(1), some(1), some(0)]
 }
 
 test "a move can set off a long chain of others" {
   var demands = List.filled_by(49, i => demand(10, [i, i + 1]))
   demands.push(demand(10, [0]))
-  expect propose(demands, List.filled(50, 10)) == List.filled_by(50, i => some((i + 1) % 50))
+  expect in_turn(demands, List.filled(50, 10)) == List.filled_by(50, i => some((i + 1) % 50))
 }
 
 test "a search that can't succeed gives up, and later sites are still served" {
   // The room adds up to enough for the 31st site, but it's in three pieces.
   demands = List.filled(31, demand(10, [0, 1, 2])) + [demand(9, [0, 1, 2])]
-  places = propose(demands, [109, 109, 109])
+  places = in_turn(demands, [109, 109, 109])
   expect places.map(place => place is not none) == List.filled_by(32, site => site != 30)
 }
 
@@ -72,7 +82,7 @@ fn best_served(demands: [Demand], spare_kbps: [Int]) -> List<Bool> {
 }
 
 fn expect_best(demands: [Demand], spare_kbps: [Int]) {
-  places = propose(demands, spare_kbps)
+  places = in_turn(demands, spare_kbps)
   expect places.map(place => place is not none) == best_served(demands, spare_kbps)
 
   var room = copy spare_kbps

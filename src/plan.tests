@@ -1,7 +1,7 @@
 import random
 import ./network { Kbps, NeededKbps, Priority }
 import ./samples { satellite, survey }
-import ./sky { Arc }
+import ./sky { Arc, Azimuth }
 import ./work
 
 const failed_id = 1
@@ -252,5 +252,52 @@ test "capacity is listed exactly when there's no fit, for many sites of one size
   for _ in 0..100 {
     dishes = List.filled_by(80, id => draw_dish(edit rng, id, 10))
     expect_exact(dishes, draw_satellites(edit rng, 5, 200), has_enough_seats)
+  }
+}
+
+// ## Later sites
+
+// Their ids start at 2, and each is in its own direction.
+fn around_the_sky(spare: [Kbps]) -> List<Satellite> {
+  List.filled_by(spare.size, at => satellite(at + 2, Azimuth(at * 10), spare_kbps: spare[at]))
+}
+
+fn are_assigned(dishes: [Dish], alternatives: [Satellite]) -> List<Bool> {
+  make(dishes, alternatives, failed_id, 5).sites.map(entry => entry.outcome is :assigned(_))
+}
+
+// The search's steps were once shared among all sites, so the last clinic lost its room to stores.
+test "critical sites that only just fit still do when many normal ones are added" {
+  sizes: List<NeededKbps> = [24, 49, 23, 26, 44, 23, 30, 20, 30, 14, 37, 21]
+  clinics = List.filled_by(sizes.size, id => dish(id, sizes[id], :critical))
+  stores = List.filled_by(each(0, 200), at => dish(100 + at, 1))
+  expect are_assigned(clinics + stores, around_the_sky([76, 82, 64, 49, 70]))
+    == List.filled(clinics.size, true) + List.filled(stores.size, false)
+}
+
+// Hills hide about half of the satellites that are around the sky.
+fn draw_hills(edit rng: random.Rng, satellite_count: Int) -> Survey {
+  horizon = List.filled_by(satellite_count, at => Arc {
+    from: Azimuth(at * 10),
+    to: Azimuth(at * 10 + 5),
+    elevation: if rng.below(2) == 0 { 0 } else { 40 },
+  })
+
+  Survey { ..survey(), horizon }
+}
+
+// These islands are beyond the limit of the exact search, and have a third too little room.
+test "later sites make no difference to which of the earlier ones are assigned" {
+  var rng = random.new(each(0..12))
+  dishes = List.filled_by(150, id => {
+    kbps = 1 + rng.below(1 << rng.below(11))
+    dish(id, kbps, Priority.all[id / 50], draw_hills(edit rng, 12))
+  })
+
+  share = dishes.sum(one => one.site.needed_kbps) / 18
+  alternatives = around_the_sky(List.filled_by(12, _ => Kbps(rng.below(2 * share))))
+  whole = are_assigned(dishes, alternatives)
+  for count in 50..150 by 25 {
+    expect are_assigned(dishes[..count], alternatives) == whole[..count]
   }
 }
