@@ -22,6 +22,14 @@ pub fn propose(demands: [Demand], spare_kbps: [Int], places: [Int?]) -> List<Int
   if search.make_room(edit layout, site) { return layout.places }
   if demand.choices.is_empty() or demand.kbps > layout.room.sum() { return none }
 
+  // A large site may need many small ones to leave, which takes a search for each of them.
+  var is_dead_end = List.filled(spare_kbps.size, false)
+  for satellite in demand.choices {
+    layout.put(site, satellite)
+    if layout.unload(satellite, edit is_dead_end) { return layout.places }
+    layout.put(site, none)
+  }
+
   layout.repack([site], spare_kbps, repack_steps / demands.size)
   if layout.places[site] is none { none } else { layout.places }
 }

@@ -28,6 +28,13 @@ test "a move can set off a long chain of others" {
   expect in_turn(demands, List.filled(50, 10)) == List.filled_by(50, i => some((i + 1) % 50))
 }
 
+test "a large site is placed when many small ones have to leave by the same chain of moves" {
+  demands = List.filled(30, demand(1, [1, 2])) + List.filled(30, demand(1, [0, 1]))
+  before = List.filled(30, some(1)) + List.filled(30, some(0))
+  expect propose(demands + [demand(30, [0])], [30, 30, 30], before)
+    == some(List.filled(30, some(2)) + List.filled(30, some(1)) + [some(0)])
+}
+
 test "a search that can't succeed gives up, and later sites are still served" {
   // The room adds up to enough for the 31st site, but it's in three pieces.
   demands = List.filled(31, demand(10, [0, 1, 2])) + [demand(9, [0, 1, 2])]
