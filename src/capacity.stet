@@ -12,10 +12,13 @@ pub data Budget { demands: [Demand], spare_kbps: [Int] }
 pub fn Budget.allocate(self) -> List<Int?> {
   claim result.size == @demands.size and @is_layout(result, result.size)
   claim every site in 0..result.size { @is_served_if_it_can_be(result, site) }
+  claim every site, place in result { (place is not none) == @is_served_at_its_turn(site) }
 
   var places = List<Int?>()
   for site in 0..@demands.size {
     invariant places.size == site and @is_fair(places)
+    invariant places == @after_turns(site)
+    invariant every ahead, place in places { (place is not none) == @is_served_at_its_turn(ahead) }
 
     proof first_is_as_fair(self, site + 1, places)
     places = @first(site + 1).take_turn(places)
@@ -219,9 +222,23 @@ pub spec fn Budget.is_served_if_it_can_be(self, places: [Int?], site: Int) -> Bo
       or every choice in @demands[site].choices { not @leaves_room(places, site, choice) })
 }
 
+// The places fit, and no site without one has room beside the sites ahead of it.
 spec fn Budget.is_fair(self, places: [Int?]) -> Bool {
   @is_layout(places, places.size)
     and every site in 0..places.size { @is_served_if_it_can_be(places, site) }
+}
+
+pub spec fn Budget.is_served_at_its_turn(self, site: Int) -> Bool {
+  @after_turns(site + 1).get(site) is some(some(_))
+}
+
+// The places after the first `count` turns, which is as far as `allocate` has come by then.
+spec fn Budget.after_turns(self, count: Int) -> [Int?] {
+  if count <= 0 or count > @demands.size { return [] }
+  before = @after_turns(count - 1)
+  if before.size + 1 != count or not @first(count).is_fair(before) { return [] }
+  if not (@first(count).take_turn(before) returns _) { return [] }
+  @first(count).take_turn(before)
 }
 
 // A fit is real, and none is missed that takes no moves. A site's own choices are left to
@@ -239,6 +256,8 @@ pub spec fn Budget.are_sound(self, fits: [Bool], places: [Int?], site: Int) -> B
     and every satellite, fit in fits { @is_sound(fit, places, site, satellite) }
 }
 
+// ## Lemmas
+
 proof fn first_is_as_fair(budget: Budget, size: Int, places: [Int?]) {
   require places.size <= size <= budget.demands.size
 
@@ -250,4 +269,15 @@ proof fn first_is_as_fair(budget: Budget, size: Int, places: [Int?]) {
         == budget.kbps_at(places, count, satellite)
     }
   }
+}
+
+// Whether a site is served doesn't depend on the sites after it.
+pub proof fn turns_agree(a: Budget, b: Budget, count: Int) {
+  require 0 < count <= a.demands.size and count <= b.demands.size
+  require a.demands[..count] == b.demands[..count] and a.spare_kbps == b.spare_kbps
+
+  claim a.after_turns(count) == b.after_turns(count)
+  claim a.is_served_at_its_turn(count - 1) == b.is_served_at_its_turn(count - 1)
+
+  if count > 1 { turns_agree(a, b, count - 1) }
 }

@@ -74,6 +74,14 @@ pub fn make(dishes: [Dish], satellites: [Satellite], failed_id: Int, margin: Ele
     }
   }
 
+  // Whether a site is assigned is settled at its turn. `later_sites_dont_count` says what follows.
+  claim is_settled_in_turn(
+    result.sites,
+    affected_by_priority(dishes, failed_id),
+    alternatives_to(failed_id, satellites, margin),
+    margin,
+  )
+
   // A reason is true, and has as many prospects as there are alternatives.
   claim result.satellites.map(used => used.satellite)
     == satellites.filter(satellite => satellite.id != failed_id and satellite.elevation >= margin)
@@ -137,6 +145,33 @@ pub fn make(dishes: [Dish], satellites: [Satellite], failed_id: Int, margin: Ele
   Plan { failed_satellite_id: failed_id, margin, sites, satellites: usage }
 }
 
+// If two islands' queues begin with the same `count` sites, the same ones of those are assigned,
+// whatever sites come after them.
+pub proof fn later_sites_dont_count(
+  dishes: [Dish],
+  others: [Dish],
+  satellites: [Satellite],
+  failed_id: Int,
+  margin: Elevation,
+  count: Size,
+) {
+  require has_distinct_ids(satellites)
+  require make(dishes, satellites, failed_id, margin) returns _
+  require make(others, satellites, failed_id, margin) returns _
+
+  spec one = make(dishes, satellites, failed_id, margin).sites
+  spec other = make(others, satellites, failed_id, margin).sites
+  spec queue = affected_by_priority(dishes, failed_id)
+  spec other_queue = affected_by_priority(others, failed_id)
+
+  require begin_alike(queue, other_queue, count)
+
+  claim assign_alike(one, other, count)
+
+  alternatives = alternatives_to(failed_id, satellites, margin)
+  settled_alike(one, queue, other, other_queue, alternatives, margin, count)
+}
+
 // Within a priority, the older site goes first.
 fn affected_by_priority(dishes: [Dish], failed_id: Int) -> List<Dish> {
   claim is_permutation(
@@ -196,6 +231,7 @@ fn allocate(
 
   claim adds_up(result.1, result.0, alternatives)
   claim promises_only_real_room(result.0, queue, alternatives, margin)
+  claim is_settled_in_turn(result.0, queue, alternatives, margin)
 
   budget = Budget {
     demands: queue.map(dish => demand_of(dish, alternatives, margin)),

@@ -149,6 +149,17 @@ spec fn kbps_moved_to(at: Int, moved: [Int?], entries: [Entry]) -> Int {
   kbps_moved_to(at, moved, entries[..turn]) + if is_there { entry.site.needed_kbps } else { 0 }
 }
 
+spec fn begin_alike(a: [Dish], b: [Dish], count: Size) -> Bool {
+  count <= a.size and count <= b.size and identical(a[..count], b[..count])
+}
+
+spec fn assign_alike(a: [Entry], b: [Entry], count: Size) -> Bool {
+  count <= a.size and count <= b.size and every turn in 0..count {
+    a[turn].site == b[turn].site
+      and (a[turn].outcome is :assigned(_)) == (b[turn].outcome is :assigned(_))
+  }
+}
+
 spec fn is_right(
   outcome: Outcome,
   dish: Dish,
@@ -235,9 +246,12 @@ spec fn is_demand_of(
   alternatives: [Satellite],
   margin: Elevation,
 ) -> Bool {
-  demand.kbps == dish.site.needed_kbps and every at, satellite in alternatives {
-    demand.choices.has(at) == matching.is_workable(dish.survey, satellite, margin)
-  }
+  demand.kbps == dish.site.needed_kbps
+    and demand.choices == range_list(0, alternatives.size)
+      .filter(at => matching.is_workable(dish.survey, alternatives[at], margin))
+    and every at, satellite in alternatives {
+      demand.choices.has(at) == matching.is_workable(dish.survey, satellite, margin)
+    }
 }
 
 spec fn follows(
@@ -253,6 +267,55 @@ spec fn follows(
         and alternatives[at].id == to.satellite_id
       :unassigned(_) => places[turn] is none
     }
+  }
+}
+
+spec fn is_settled_by(budget: Budget, entries: [Entry], queue: [Dish]) -> Bool {
+  entries.size == queue.size and every turn, entry in entries {
+    entry.site == queue[turn].site
+      and (entry.outcome is :assigned(_)) == budget.is_served_at_its_turn(turn)
+  }
+}
+
+spec fn is_settled_in_turn(
+  entries: [Entry],
+  queue: [Dish],
+  alternatives: [Satellite],
+  margin: Elevation,
+) -> Bool {
+  opaque
+
+  any budget: Budget {
+    describes(budget, queue, alternatives, margin) and is_settled_by(budget, entries, queue)
+  }
+}
+
+proof fn settled_alike(
+  entries: [Entry],
+  queue: [Dish],
+  other_entries: [Entry],
+  other_queue: [Dish],
+  alternatives: [Satellite],
+  margin: Elevation,
+  count: Size,
+) {
+  require is_settled_in_turn(entries, queue, alternatives, margin)
+  require is_settled_in_turn(other_entries, other_queue, alternatives, margin)
+  require begin_alike(queue, other_queue, count)
+
+  claim assign_alike(entries, other_entries, count)
+
+  prove every a: Budget {
+    every b: Budget {
+      every turn in 0..count {
+        if describes(a, queue, alternatives, margin)
+            and describes(b, other_queue, alternatives, margin) {
+          a.is_served_at_its_turn(turn) == b.is_served_at_its_turn(turn)
+        }
+      }
+    }
+  } by {
+    capacity.turns_agree(a, b, turn + 1)
   }
 }
 
