@@ -28,7 +28,11 @@ pub fn Budget.allocate(self) -> List<Int?> {
   places
 }
 
-fn Budget.first(self, count: Int) -> Budget { Budget { ..self, demands: @demands[..count] } }
+fn Budget.first(self, count: Int) -> Budget {
+  require 0 <= count <= @demands.size
+
+  Budget { ..self, demands: @demands[..count] }
+}
 
 // Adds the last site to `places`, which has those ahead of it. If its proposal is refused, it still
 // gets any room that takes no moves.
@@ -229,6 +233,8 @@ spec fn Budget.is_fair(self, places: [Int?]) -> Bool {
 }
 
 pub spec fn Budget.is_served_at_its_turn(self, site: Int) -> Bool {
+  opaque
+
   @after_turns(site + 1).get(site) is some(some(_))
 }
 

@@ -27,9 +27,8 @@ pub fn assess(
   margin: Elevation,
   has_room: Bool,
 ) -> Prospect {
-  claim result.satellite_id == satellite.id
+  claim is_true_prospect(result, survey, satellite, margin)
   claim result.needs.is_empty() == (is_workable(survey, satellite, margin) and has_room)
-  claim are_true_needs(result.needs, survey, satellite, margin)
   claim result.needs.has(:capacity) == not has_room
 
   var needs = List<Need>(), short_by: Degrees? = none
@@ -77,6 +76,16 @@ pub spec fn are_shared(bands: Set<Band>, survey: Survey?, satellite: Satellite) 
     bands.has(band)
       == (survey is some(known) and known.bands.has(band) and satellite.bands.has(band))
   }
+}
+
+pub spec fn is_true_prospect(
+  prospect: Prospect,
+  survey: Survey?,
+  satellite: Satellite,
+  margin: Elevation,
+) -> Bool {
+  prospect.satellite_id == satellite.id
+    and are_true_needs(prospect.needs, survey, satellite, margin)
 }
 
 // A visit, a part and a mast are each listed if, and only if, the survey calls for it.

@@ -82,13 +82,22 @@ pub fn make(dishes: [Dish], satellites: [Satellite], failed_id: Int, margin: Ele
     margin,
   )
 
-  // A reason is true, and has as many prospects as there are alternatives.
+  // The plan says what it's for, and shows each alternative.
+  claim result.failed_satellite_id == failed_id and result.margin == margin
   claim result.satellites.map(used => used.satellite)
     == satellites.filter(satellite => satellite.id != failed_id and satellite.elevation >= margin)
 
+  // A reason has exactly one prospect for each alternative, and no others.
+  claim every entry in result.sites {
+    if entry.outcome is :unassigned(reason) {
+      has_one_each(reason.prospects, result.satellites.map(used => used.satellite))
+    }
+  }
+
+  // A reason is true.
   claim every turn, entry in result.sites {
     if entry.outcome is :unassigned(reason) {
-      reason.prospects.size == result.satellites.size and any dish in dishes {
+      any dish in dishes {
         dish.site == entry.site and is_true(reason, dish, result.sites[..turn], satellites, margin)
       }
     }
@@ -108,6 +117,10 @@ pub fn make(dishes: [Dish], satellites: [Satellite], failed_id: Int, margin: Ele
   (sites, usage) = allocate(queue, alternatives, margin)
 
   prove usage.map(used => used.satellite) == alternatives
+  prove every entry in sites {
+    if entry.outcome is :unassigned(reason) { has_one_each(reason.prospects, alternatives) }
+  }
+
   prove promises_only_real_room(sites, dishes, usage.map(used => used.satellite), margin) by {
     holds_for_all_dishes(sites, queue, dishes, alternatives, margin)
   }
@@ -261,6 +274,12 @@ fn allocate(
     loads_agree(budget, entries, places, queue, alternatives, count, at)
   }
 
+  prove every turn, entry in entries {
+    is_right(entry.outcome, queue[turn], entries[..turn], alternatives, margin)
+  } by {
+    report_is_right(budget, entries, places, fits[turn], queue, alternatives, margin, turn)
+  }
+
   prove every turn, dish in queue {
     every at, satellite in alternatives {
       if places[turn] is none and fits[turn][at] {
@@ -282,6 +301,10 @@ fn outcome_of(
   alternatives: [Satellite],
   margin: Elevation,
 ) -> Outcome {
+  proved require has_distinct_ids(alternatives)
+
+  claim reports(result, dish, place, fits, alternatives, margin)
+
   if place is some(at) {
     return :assigned(Assignment {
       satellite_id: alternatives[at].id,
@@ -293,6 +316,7 @@ fn outcome_of(
     alternatives.size,
     at => matching.assess(dish.survey, alternatives[at], margin, has_room: fits[at]),
   )
+  prove has_one_each(prospects, alternatives)
   :unassigned(reason_from(prospects))
 }
 

@@ -45,6 +45,18 @@ spec fn is_sound(
   }
 }
 
+spec fn has_one_each(prospects: [Prospect], alternatives: [Satellite]) -> Bool {
+  opaque
+
+  prospects.size == alternatives.size
+    and (every satellite in alternatives {
+      prospects.count(prospect => prospect.satellite_id == satellite.id) == 1
+    })
+    and every prospect in prospects {
+      any satellite in alternatives { satellite.id == prospect.satellite_id }
+    }
+}
+
 // The reason isn't blank, and each prospect lists just the work that the dish needs for that
 // satellite. It doesn't list capacity if there's room with the sites ahead where they are.
 spec fn is_true(
@@ -55,18 +67,21 @@ spec fn is_true(
   margin: Elevation,
 ) -> Bool {
   not reason.needs.is_empty()
-    and (if reason.prospects.is_empty() {
-      reason.needs == [:capacity]
-    } else {
-      reason.needs == reason.prospects[0].needs
-    })
+    and needs_follow_first(reason)
     and every prospect in reason.prospects {
       any satellite in satellites {
-        satellite.id == prospect.satellite_id
-          and matching.are_true_needs(prospect.needs, dish.survey, satellite, margin)
+        matching.is_true_prospect(prospect, dish.survey, satellite, margin)
           and not (prospect.needs.has(:capacity) and has_room_for(satellite, dish, ahead))
       }
     }
+}
+
+spec fn needs_follow_first(reason: Reason) -> Bool {
+  if reason.prospects.is_empty() {
+    reason.needs == [:capacity]
+  } else {
+    reason.needs == reason.prospects[0].needs
+  }
 }
 
 spec fn promises_only_real_room(
@@ -170,7 +185,7 @@ spec fn is_right(
   match outcome {
     :assigned(assignment) => is_sound(assignment, dish, alternatives, margin)
     :unassigned(reason) => is_true(reason, dish, ahead, alternatives, margin)
-      and reason.prospects.size == alternatives.size
+      and has_one_each(reason.prospects, alternatives)
       and every satellite in alternatives { not can_take(satellite, dish, ahead, margin) }
   }
 }
@@ -267,6 +282,75 @@ spec fn follows(
         and alternatives[at].id == to.satellite_id
       :unassigned(_) => places[turn] is none
     }
+  }
+}
+
+// The outcome says what capacity.stet decided, which is `place` and `fits`.
+spec fn reports(
+  outcome: Outcome,
+  dish: Dish,
+  place: Int?,
+  fits: [Bool],
+  alternatives: [Satellite],
+  margin: Elevation,
+) -> Bool {
+  match outcome {
+    :assigned(to) => place is some(at)
+      and 0 <= at < alternatives.size
+      and to.satellite_id == alternatives[at].id
+      and matching.are_shared(to.bands, dish.survey, alternatives[at])
+    :unassigned(reason) => place is none
+      and has_one_each(reason.prospects, alternatives)
+      and needs_follow_first(reason)
+      and every prospect in reason.prospects {
+        any at, satellite in alternatives {
+          at < fits.size
+            and matching.is_true_prospect(prospect, dish.survey, satellite, margin)
+            and prospect.needs.has(:capacity) == not fits[at]
+        }
+      }
+  }
+}
+
+proof fn report_is_right(
+  budget: Budget,
+  entries: [Entry],
+  places: [Int?],
+  fits: [Bool],
+  queue: [Dish],
+  alternatives: [Satellite],
+  margin: Elevation,
+  turn: Int,
+) {
+  require describes(budget, queue, alternatives, margin)
+  require follows(entries, places, queue, alternatives) and has_distinct_ids(alternatives)
+  require 0 <= turn < entries.size
+  require budget.is_layout(places, places.size) and budget.is_served_if_it_can_be(places, turn)
+  require places[turn] is not none or budget.are_sound(fits, places, turn)
+  require reports(entries[turn].outcome, queue[turn], places[turn], fits, alternatives, margin)
+
+  claim is_right(entries[turn].outcome, queue[turn], entries[..turn], alternatives, margin)
+
+  prove every at, satellite in alternatives {
+    has_room_for(satellite, queue[turn], entries[..turn]) == budget.leaves_room(places, turn, at)
+  } by {
+    loads_agree(budget, entries, places, queue, alternatives, turn, at)
+  }
+
+  if entries[turn].outcome is :unassigned(reason) {
+    prove every at, satellite in alternatives {
+      not can_take(satellite, queue[turn], entries[..turn], margin)
+    }
+
+    prove every at, satellite in alternatives {
+      fits[at] == (fits[at] and not matching.is_workable(queue[turn].survey, satellite, margin))
+    }
+
+    prove every at, satellite in alternatives {
+      fits[at] or not has_room_for(satellite, queue[turn], entries[..turn])
+    }
+
+    prove every prospect in reason.prospects { not prospect.needs.is_empty() }
   }
 }
 
