@@ -86,6 +86,22 @@ pub spec fn is_true_prospect(
 ) -> Bool {
   prospect.satellite_id == satellite.id
     and are_true_needs(prospect.needs, survey, satellite, margin)
+    and (every need: Need { prospect.needs.count_of(need) <= 1 })
+    and is_true_shortfall(prospect.short_by, survey, satellite, margin)
+    and (prospect.short_by is not none) == prospect.needs.has(:mast)
+}
+
+// A figure is given if the satellite is blocked, and it's exactly how far the horizon has to drop.
+pub spec fn is_true_shortfall(
+  short_by: Degrees?,
+  survey: Survey?,
+  satellite: Satellite,
+  margin: Elevation,
+) -> Bool {
+  known = survey else return short_by is none
+  (azimuth, elevation) = (satellite.azimuth, satellite.elevation)
+  degrees = short_by else return not sky.is_blocked(known.horizon, azimuth, elevation, margin)
+  sky.is_shortfall(degrees, known.horizon, azimuth, elevation, margin)
 }
 
 // A visit, a part and a mast are each listed if, and only if, the survey calls for it.

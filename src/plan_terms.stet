@@ -58,7 +58,8 @@ spec fn has_one_each(prospects: [Prospect], alternatives: [Satellite]) -> Bool {
 }
 
 // The reason isn't blank, and each prospect lists just the work that the dish needs for that
-// satellite. It doesn't list capacity if there's room with the sites ahead where they are.
+// satellite, and how far it's short by. It doesn't list capacity if there's room with the sites
+// ahead where they are.
 spec fn is_true(
   reason: Reason,
   dish: Dish,

@@ -31,16 +31,8 @@ pub type Sight = clear | blocked(short_by: Degrees) | unrecorded
 pub fn sight(horizon: [Arc], azimuth: Azimuth, elevation: Elevation, margin: Elevation) -> Sight {
   claim (result is :clear) == is_clear(horizon, azimuth, elevation, margin)
   claim (result is :unrecorded) == not is_recorded(horizon, azimuth)
-
-  // Lowering the horizon by `short_by` is enough, and nothing less is.
   claim if result is :blocked(short_by) {
-    short_by > 0
-      and horizon.all(
-        arc => not lies_in(arc, azimuth) or arc.elevation - short_by + margin <= elevation
-      )
-      and horizon.any(
-        arc => lies_in(arc, azimuth) and arc.elevation - short_by + margin == elevation
-      )
+    is_shortfall(short_by, horizon, azimuth, elevation, margin)
   }
 
   var highest: Elevation? = none
@@ -83,6 +75,21 @@ pub spec fn is_clear(
   margin: Elevation,
 ) -> Bool {
   is_recorded(horizon, azimuth) and not is_blocked(horizon, azimuth, elevation, margin)
+}
+
+// Lowering the horizon by `short_by` is enough, and nothing less is.
+pub spec fn is_shortfall(
+  short_by: Degrees,
+  horizon: [Arc],
+  azimuth: Azimuth,
+  elevation: Elevation,
+  margin: Elevation,
+) -> Bool {
+  short_by > 0
+    and horizon.all(
+      arc => not lies_in(arc, azimuth) or arc.elevation - short_by + margin <= elevation
+    )
+    and horizon.any(arc => lies_in(arc, azimuth) and arc.elevation - short_by + margin == elevation)
 }
 
 // A hill that spans north blocks a low satellite on either side of north, whatever else is
