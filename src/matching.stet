@@ -49,12 +49,20 @@ pub fn assess(
 }
 
 // The fewest needs come first. Among those, a mast is the hardest job, then a part, then a visit.
+// Where two are as easy, the older satellite goes first.
 pub fn easiest_first(prospects: [Prospect]) -> List<Prospect> {
-  claim is_permutation(result, prospects)
+  claim is_permutation(result, prospects) and is_easiest_first(result)
 
   prospects.sorted_by(prospect => {
     needs = prospect.needs
-    (needs.size, needs.has(:mast), needs.has(:part), needs.has(:visit), prospect.short_by else 0)
+    (
+      needs.size,
+      needs.has(:mast),
+      needs.has(:part),
+      needs.has(:visit),
+      prospect.short_by else 0,
+      prospect.satellite_id,
+    )
   })
 }
 
@@ -86,9 +94,13 @@ pub spec fn is_true_prospect(
 ) -> Bool {
   prospect.satellite_id == satellite.id
     and are_true_needs(prospect.needs, survey, satellite, margin)
-    and (every need: Need { prospect.needs.count_of(need) <= 1 })
+    and has_no_repeats(prospect.needs)
     and is_true_shortfall(prospect.short_by, survey, satellite, margin)
     and (prospect.short_by is not none) == prospect.needs.has(:mast)
+}
+
+spec fn has_no_repeats(needs: [Need]) -> Bool {
+  every need: Need { needs.count_of(need) <= 1 }
 }
 
 // A figure is given if the satellite is blocked, and it's exactly how far the horizon has to drop.
@@ -116,4 +128,47 @@ pub spec fn are_true_needs(
     and needs.has(:part) == not has_band(known, satellite)
     and needs.has(:mast)
       == sky.is_blocked(known.horizon, satellite.azimuth, satellite.elevation, margin)
+}
+
+pub spec fn is_easiest_first(prospects: [Prospect]) -> Bool {
+  opaque
+
+  every later, prospect in prospects {
+    every earlier in 0..later { may_precede(prospects[earlier], prospect) }
+  }
+}
+
+spec fn may_precede(a: Prospect, b: Prospect) -> Bool {
+  if a.needs.size != b.needs.size { return a.needs.size < b.needs.size }
+  if effort(a.needs) != effort(b.needs) { return effort(a.needs) < effort(b.needs) }
+  (a_short_by, b_short_by) = (a.short_by else 0, b.short_by else 0)
+  if a_short_by != b_short_by { return a_short_by < b_short_by }
+  a.satellite_id <= b.satellite_id
+}
+
+// Each job outweighs all of the easier ones together, and capacity takes no work at the site.
+spec fn effort(needs: [Need]) -> Int {
+  Int(needs.has(:visit)) + 2 * Int(needs.has(:part)) + 4 * Int(needs.has(:mast))
+}
+
+// Nobody is sent to do a job that another satellite would simply spare them, or to build a taller
+// mast than another would take with the same needs.
+pub proof fn easiest_wastes_no_work(prospects: [Prospect], other: Prospect) {
+  require is_easiest_first(prospects) and prospects.has(other)
+  require every prospect in prospects { has_no_repeats(prospect.needs) }
+  require every need: Need { not other.needs.has(need) or prospects[0].needs.has(need) }
+
+  claim every need: Need { other.needs.has(need) == prospects[0].needs.has(need) }
+  claim (prospects[0].short_by else 0) <= (other.short_by else 0)
+
+  size_counts_needs(prospects[0].needs)
+  size_counts_needs(other.needs)
+}
+
+proof fn size_counts_needs(needs: [Need]) {
+  claim needs.size
+    == needs.count_of(:visit)
+      + needs.count_of(:part)
+      + needs.count_of(:mast)
+      + needs.count_of(:capacity)
 }

@@ -28,6 +28,7 @@ test "prospects are ordered by how much work they take" {
     Prospect { satellite_id: 6, needs: [:capacity], short_by: none },
     Prospect { satellite_id: 5, needs: [:visit], short_by: none },
     Prospect { satellite_id: 4, needs: [:part], short_by: none },
+    Prospect { satellite_id: 7, needs: [:part], short_by: none },
     Prospect { satellite_id: 3, needs: [:mast], short_by: 1.5 },
     Prospect { satellite_id: 2, needs: [:mast], short_by: 12 },
     Prospect { satellite_id: 1, needs: [:part, :capacity], short_by: none },

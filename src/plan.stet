@@ -58,13 +58,12 @@ pub fn make(dishes: [Dish], satellites: [Satellite], failed_id: Int, margin: Ele
     }
   }
 
-  // Sites are in order of priority, and only those ahead of a site can take its room.
+  // Sites are in order of priority, and within a priority the older one goes first.
   claim every later, entry in result.sites {
-    every earlier in 0..later {
-      Int(result.sites[earlier].site.priority) <= Int(entry.site.priority)
-    }
+    every earlier in 0..later { may_precede(result.sites[earlier].site, entry.site) }
   }
 
+  // A site is only turned away if it has no room beside the sites ahead of it.
   claim every turn, entry in result.sites {
     if entry.outcome is :unassigned(_) {
       any dish in dishes {
@@ -87,10 +86,11 @@ pub fn make(dishes: [Dish], satellites: [Satellite], failed_id: Int, margin: Ele
   claim result.satellites.map(used => used.satellite)
     == satellites.filter(satellite => satellite.id != failed_id and satellite.elevation >= margin)
 
-  // A reason has exactly one prospect for each alternative, and no others.
+  // A reason has exactly one prospect for each alternative, and no others. The easiest is first.
   claim every entry in result.sites {
     if entry.outcome is :unassigned(reason) {
       has_one_each(reason.prospects, result.satellites.map(used => used.satellite))
+        and matching.is_easiest_first(reason.prospects)
     }
   }
 
@@ -118,7 +118,9 @@ pub fn make(dishes: [Dish], satellites: [Satellite], failed_id: Int, margin: Ele
 
   prove usage.map(used => used.satellite) == alternatives
   prove every entry in sites {
-    if entry.outcome is :unassigned(reason) { has_one_each(reason.prospects, alternatives) }
+    if entry.outcome is :unassigned(reason) {
+      has_one_each(reason.prospects, alternatives) and matching.is_easiest_first(reason.prospects)
+    }
   }
 
   prove promises_only_real_room(sites, dishes, usage.map(used => used.satellite), margin) by {
@@ -193,9 +195,7 @@ fn affected_by_priority(dishes: [Dish], failed_id: Int) -> List<Dish> {
   )
   claim every dish in result { dishes.has(dish) }
   claim every later, dish in result {
-    every earlier in 0..later {
-      Int(result[earlier].site.priority) <= Int(dish.site.priority)
-    }
+    every earlier in 0..later { may_precede(result[earlier].site, dish.site) }
   }
 
   dishes
@@ -321,12 +321,8 @@ fn outcome_of(
 }
 
 fn reason_from(prospects: [Prospect]) -> Reason {
-  claim is_permutation(result.prospects, prospects)
-  claim if prospects.is_empty() {
-    result.needs == [:capacity]
-  } else {
-    result.needs == result.prospects[0].needs
-  }
+  claim is_permutation(result.prospects, prospects) and matching.is_easiest_first(result.prospects)
+  claim needs_follow_first(result)
 
   ordered = matching.easiest_first(prospects)
 

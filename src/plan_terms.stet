@@ -11,6 +11,14 @@ spec fn kbps_on(satellite_id: Int, entries: [Entry]) -> Int {
   })
 }
 
+spec fn may_precede(a: Site, b: Site) -> Bool {
+  if a.priority == b.priority {
+    a.id <= b.id
+  } else {
+    a.priority is :critical or b.priority is :normal
+  }
+}
+
 // `ahead` has the sites that come before this one.
 spec fn has_room_for(satellite: Satellite, dish: Dish, ahead: [Entry]) -> Bool {
   kbps_on(satellite.id, ahead) + dish.site.needed_kbps <= satellite.spare_kbps
@@ -187,6 +195,7 @@ spec fn is_right(
     :assigned(assignment) => is_sound(assignment, dish, alternatives, margin)
     :unassigned(reason) => is_true(reason, dish, ahead, alternatives, margin)
       and has_one_each(reason.prospects, alternatives)
+      and matching.is_easiest_first(reason.prospects)
       and every satellite in alternatives { not can_take(satellite, dish, ahead, margin) }
   }
 }
@@ -302,6 +311,7 @@ spec fn reports(
       and matching.are_shared(to.bands, dish.survey, alternatives[at])
     :unassigned(reason) => place is none
       and has_one_each(reason.prospects, alternatives)
+      and matching.is_easiest_first(reason.prospects)
       and needs_follow_first(reason)
       and every prospect in reason.prospects {
         any at, satellite in alternatives {
