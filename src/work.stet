@@ -2,8 +2,8 @@
 import json { Json }
 import ./matching { Need }
 import ./network { Satellite, Site }
-import ./plan { Plan, Reason }
-import ./sky { Degrees }
+import ./plan { Dish, Entry, Plan, Reason }
+import ./sky { Degrees, Elevation }
 
 // Each list is in order of priority. A site with several needs is in each of their lists.
 pub data Work is Json { visit: List<Job>, part: List<Job>, mast: List<Job>, capacity: List<Job> }
@@ -13,6 +13,10 @@ pub data Work is Json { visit: List<Job>, part: List<Job>, mast: List<Job>, capa
 pub data Job { site: Site, satellite: Satellite?, short_by: Degrees? }
 
 pub fn lists(plan: Plan) -> Work {
+  // Each list has just the sites with that need, once each and in the plan's order.
+  claim is_list_for(result.visit, :visit, plan) and is_list_for(result.part, :part, plan)
+  claim is_list_for(result.mast, :mast, plan) and is_list_for(result.capacity, :capacity, plan)
+
   Work {
     visit: jobs_for(plan, :visit),
     part: jobs_for(plan, :part),
@@ -22,8 +26,12 @@ pub fn lists(plan: Plan) -> Work {
 }
 
 fn jobs_for(plan: Plan, need: Need) -> List<Job> {
+  claim is_list_for(result, need, plan)
+
   var jobs = List<Job>()
-  for entry in plan.sites {
+  for turn, entry in plan.sites {
+    invariant are_jobs_for(jobs, plan.sites[..turn].filter(done => has_need(done, need)), plan)
+
     if entry.outcome is :unassigned(reason) and reason.needs.has(need) {
       jobs.push(job_of(plan, entry.site, reason))
     }
@@ -38,4 +46,29 @@ fn job_of(plan: Plan, site: Site, reason: Reason) -> Job {
     else panic("each prospect is one of the plan's satellites")
 
   Job { site, satellite: usage.satellite, short_by: easiest.short_by }
+}
+
+// ## The terms that the claims use
+
+spec fn is_list_for(jobs: [Job], need: Need, plan: Plan) -> Bool {
+  are_jobs_for(jobs, plan.sites.filter(entry => has_need(entry, need)), plan)
+}
+
+spec fn has_need(entry: Entry, need: Need) -> Bool {
+  entry.outcome is :unassigned(reason) and reason.needs.has(need)
+}
+
+spec fn are_jobs_for(jobs: [Job], entries: [Entry], plan: Plan) -> Bool {
+  jobs.size == entries.size and every at, job in jobs { is_job_for(job, entries[at], plan) }
+}
+
+// The job has the site, and its first prospect's satellite and shortfall.
+spec fn is_job_for(job: Job, entry: Entry, plan: Plan) -> Bool {
+  :unassigned(reason) = entry.outcome else return false
+  if job.site != entry.site { return false }
+  first = reason.prospects.first() else return job.satellite is none and job.short_by is none
+  job.short_by == first.short_by
+    and job.satellite is some(satellite)
+    and satellite.id == first.satellite_id
+    and any used in plan.satellites { identical(used.satellite, satellite) }
 }
