@@ -123,11 +123,24 @@ pub spec fn are_true_needs(
   satellite: Satellite,
   margin: Elevation,
 ) -> Bool {
-  known = survey else return needs.has(:visit) and not needs.has(:part) and not needs.has(:mast)
-  needs.has(:visit) == not sky.is_recorded(known.horizon, satellite.azimuth)
-    and needs.has(:part) == not has_band(known, satellite)
-    and needs.has(:mast)
-      == sky.is_blocked(known.horizon, satellite.azimuth, satellite.elevation, margin)
+  needs.has(:visit) == calls_for(:visit, survey, satellite, margin)
+    and needs.has(:part) == calls_for(:part, survey, satellite, margin)
+    and needs.has(:mast) == calls_for(:mast, survey, satellite, margin)
+}
+
+pub spec fn calls_for(
+  need: Need,
+  survey: Survey?,
+  satellite: Satellite,
+  margin: Elevation,
+) -> Bool {
+  known = survey else return need is :visit
+  match need {
+    :visit => not sky.is_recorded(known.horizon, satellite.azimuth)
+    :part => not has_band(known, satellite)
+    :mast => sky.is_blocked(known.horizon, satellite.azimuth, satellite.elevation, margin)
+    :capacity => false
+  }
 }
 
 pub spec fn is_easiest_first(prospects: [Prospect]) -> Bool {

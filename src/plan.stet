@@ -83,8 +83,10 @@ pub fn make(dishes: [Dish], satellites: [Satellite], failed_id: Int, margin: Ele
 
   // The plan says what it's for, and shows each alternative.
   claim result.failed_satellite_id == failed_id and result.margin == margin
-  claim result.satellites.map(used => used.satellite)
-    == satellites.filter(satellite => satellite.id != failed_id and satellite.elevation >= margin)
+  claim identical(
+    result.satellites.map(used => used.satellite),
+    satellites.filter(satellite => satellite.id != failed_id and satellite.elevation >= margin),
+  )
 
   // A reason has exactly one prospect for each alternative, and no others. The easiest is first.
   claim every entry in result.sites {
@@ -116,7 +118,7 @@ pub fn make(dishes: [Dish], satellites: [Satellite], failed_id: Int, margin: Ele
   alternatives = alternatives_to(failed_id, satellites, margin)
   (sites, usage) = allocate(queue, alternatives, margin)
 
-  prove usage.map(used => used.satellite) == alternatives
+  prove identical(usage.map(used => used.satellite), alternatives)
   prove every entry in sites {
     if entry.outcome is :unassigned(reason) {
       has_one_each(reason.prospects, alternatives) and matching.is_easiest_first(reason.prospects)
@@ -331,7 +333,7 @@ fn reason_from(prospects: [Prospect]) -> Reason {
   Reason { needs: easiest.needs, prospects: ordered }
 }
 
-fn has_distinct_ids(satellites: [Satellite]) -> Bool {
+pub fn has_distinct_ids(satellites: [Satellite]) -> Bool {
   every i in 0..satellites.size {
     every j in 0..i { satellites[i].id != satellites[j].id }
   }

@@ -202,7 +202,7 @@ spec fn is_right(
 
 spec fn adds_up(usage: [Usage], entries: [Entry], alternatives: [Satellite]) -> Bool {
   usage.size == alternatives.size and every at, used in usage {
-    used.satellite == alternatives[at]
+    identical(used.satellite, alternatives[at])
       and used.assigned_kbps == kbps_on(used.satellite.id, entries)
       and 0 <= used.assigned_kbps <= used.satellite.spare_kbps
   }

@@ -48,6 +48,53 @@ fn job_of(plan: Plan, site: Site, reason: Reason) -> Job {
   Job { site, satellite: usage.satellite, short_by: easiest.short_by }
 }
 
+// In the lists for a real plan, nobody is sent to do work that the site doesn't need for the job's
+// satellite, and a mast that's built by `short_by` is tall enough and no taller.
+pub proof fn every_job_is_true(
+  dishes: [Dish],
+  satellites: [Satellite],
+  failed_id: Int,
+  margin: Elevation,
+  need: Need,
+  jobs: [Job],
+) {
+  require plan.has_distinct_ids(satellites)
+  require plan.make(dishes, satellites, failed_id, margin) returns _
+
+  spec made = plan.make(dishes, satellites, failed_id, margin)
+
+  require is_list_for(jobs, need, made)
+
+  claim every job in jobs {
+    if job.satellite is some(satellite) {
+      satellite.id != failed_id and satellites.has(satellite) and any dish in dishes {
+        dish.site == job.site and is_true_of(dish, job, need, satellite, margin)
+      }
+    } else {
+      need is :capacity and made.satellites.is_empty()
+    }
+  }
+
+  prove every used in made.satellites {
+    every satellite in satellites {
+      satellite.id != used.satellite.id or identical(satellite, used.satellite)
+    }
+  }
+
+  prove every entry in made.sites {
+    every used in made.satellites {
+      if entry.outcome is :unassigned(reason)
+          and reason.prospects.first() is some(first)
+          and first.satellite_id == used.satellite.id {
+        reason.needs == first.needs and any dish in dishes {
+          dish.site == entry.site
+            and matching.is_true_prospect(first, dish.survey, used.satellite, margin)
+        }
+      }
+    }
+  }
+}
+
 // ## The terms that the claims use
 
 spec fn is_list_for(jobs: [Job], need: Need, plan: Plan) -> Bool {
@@ -71,4 +118,15 @@ spec fn is_job_for(job: Job, entry: Entry, plan: Plan) -> Bool {
     and job.satellite is some(satellite)
     and satellite.id == first.satellite_id
     and any used in plan.satellites { identical(used.satellite, satellite) }
+}
+
+spec fn is_true_of(
+  dish: Dish,
+  job: Job,
+  need: Need,
+  satellite: Satellite,
+  margin: Elevation,
+) -> Bool {
+  (need is :capacity or matching.calls_for(need, dish.survey, satellite, margin))
+    and matching.is_true_shortfall(job.short_by, dish.survey, satellite, margin)
 }
