@@ -1,6 +1,7 @@
 // These tests run the real server beside an empty database, on a simulated network and clock.
 import json
 import keys { FakeKeys }
+import random
 import sql
 import tasks
 import server/access_test { Customer }
@@ -8,6 +9,10 @@ import server/db { Schema }
 import server/request_search
 import server/scenarios { Reply, TestClient, anonymous, as_user, kill, start }
 import server/test_db
+import ./network { Band, Kbps, NeededKbps, Priority, Satellite, Site, Survey }
+import ./plan { Dish }
+import ./sky { Arc, Azimuth, Elevation }
+import ./work
 
 with scenarios
 
@@ -387,6 +392,10 @@ test "the sites that can't move are listed by what they need" {
     expect names_in(reply, "capacity") == ["Store"]
     expect reply.json_at("mast.0.short_by") == "15.00"
     expect reply.text_at("part.0.satellite.name") == "North"
+
+    (site, north) = (admin().get("/sites/3").body, admin().get("/satellites/2").body)
+    expect reply.json_at("mast.1")
+      == `{"site":` + site + `,"satellite":` + north + `,"short_by":2.50}`
   })
 }
 
@@ -417,6 +426,104 @@ test "with no other satellite, every site needs capacity" {
     add_first_site()
     reply = admin().get(work_path)
     expect names_in(reply, "capacity") == ["Lalomanu"] and names_in(reply, "visit").is_empty()
+  })
+}
+
+// ## Against a copy of what was entered
+// The planner's claims start from the sites and satellites that it's given. This checks that it's
+// given what people last entered, and that its answer is what they get back.
+
+// Both lists are in order of id.
+type Island { satellites: List<Satellite> = [], dishes: List<Dish> = [] }
+
+// It's one of the first `count` multiples of `step`.
+fn draw_angle(edit rng: random.Rng, count: Int, step: sky.Degrees) -> sky.Degrees {
+  step * rng.below(count)
+}
+
+fn draw_bands(edit rng: random.Rng) -> Set<Band> {
+  Set.of(List.filled_by(4, _ => Band.all[rng.below(6)]))
+}
+
+fn draw_survey(edit rng: random.Rng) -> Survey {
+  horizon = List.filled_by(rng.below(6), _ => {
+    from = draw_angle(edit rng, 12, 30)
+    to = draw_angle(edit rng, 12, 30) + 0.25
+    Arc { from, to, elevation: draw_angle(edit rng, 30, 1.01) }
+  })
+
+  Survey { bands: draw_bands(edit rng), horizon }
+}
+
+// Posts a new row, or else changes every field of the one with this id. Returns the row's id.
+fn enter(path: Str, id: Int?, body: Str) -> Int {
+  known = id else return add(path, body)
+  admin().patch("{path}/{known}", body).int_at("id")
+}
+
+fn enter_satellite(edit rng: random.Rng, id: Int?) -> Satellite {
+  name = "Satellite {rng.below(1 << 40)}"
+  bands = draw_bands(edit rng)
+  azimuth = draw_angle(edit rng, 13, 30)
+  elevation = draw_angle(edit rng, 50, 1.03)
+  spare_kbps = rng.below(150)
+  body = satellite_json(name, json.encode(bands), "{azimuth}", "{elevation}", spare_kbps)
+  Satellite { id: enter("/satellites", id, body), name, bands, azimuth, elevation, spare_kbps }
+}
+
+// Sites use the first two satellites, which are never removed.
+fn enter_site(edit rng: random.Rng, id: Int?) -> Site {
+  name = "Site {rng.below(1 << 40)}"
+  satellite_id = 1 + rng.below(2)
+  priority = Priority.all[rng.below(3)]
+  needed_kbps = 1 + rng.below(80)
+  body = site_json(name, priority.name, needed_kbps, satellite_id)
+  Site { id: enter("/sites", id, body), name, satellite_id, priority, needed_kbps }
+}
+
+fn Island.change(edit self, edit rng: random.Rng) {
+  (satellite, site) = (rng.below(@satellites.size), rng.below(@dishes.size))
+  site_id = @dishes[site].site.id
+  match rng.below(10) {
+    0 => @satellites.push(enter_satellite(edit rng, none))
+    1 => @satellites[satellite] = enter_satellite(edit rng, @satellites[satellite].id)
+    2 => @dishes[site].site = enter_site(edit rng, site_id)
+    3 => {
+      expect admin().delete("/sites/{site_id}").status() == 204
+      @dishes.remove(site)
+      @dishes.push(Dish { site: enter_site(edit rng, none), survey: none })
+    }
+    4 if satellite >= 2 => {
+      expect admin().delete("/satellites/{@satellites[satellite].id}").status() == 204
+      @satellites.remove(satellite)
+    }
+    else => {
+      survey = draw_survey(edit rng)
+      expect admin().put("/sites/{site_id}/survey", json.encode(survey)).status() == 200
+      @dishes[site].survey = survey
+    }
+  }
+}
+
+test "after any changes, the plan and the lists are those of the network as it was last entered" {
+  var rng = random.new(each(0..4))
+  with_server(() => {
+    var island = Island {
+      satellites: List.filled_by(4, _ => enter_satellite(edit rng, none)),
+      dishes: List.filled_by(12, _ => Dish { site: enter_site(edit rng, none), survey: none }),
+    }
+
+    for _ in 0..15 {
+      for _ in 0..5 { island.change(edit rng) }
+
+      failed_id = 1 + rng.below(2)
+      margin = draw_angle(edit rng, 8, 1.25)
+      expected = plan.make(island.dishes, island.satellites, failed_id, margin)
+      expect admin().get("/satellites/{failed_id}/plan?margin={margin}").body
+        == json.encode(expected)
+      expect admin().get("/satellites/{failed_id}/work?margin={margin}").body
+        == json.encode(work.lists(expected))
+    }
   })
 }
 
