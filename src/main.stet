@@ -17,6 +17,11 @@ import ./sites
 import ./surveys
 
 fn add_routes(edit router: http.Router<Text>) {
+  // Every route but the health check refuses a stranger.
+  claim before http.Router.adds(_, route, _) {
+    route.entry is :credential | :staff or route.text == "GET /healthz"
+  }
+
   // Names are unique, so a request that's sent twice can't add anything twice.
   router.ignore_idempotency_keys()
 

@@ -7,7 +7,7 @@ import tasks
 import server/access_test { Customer }
 import server/db { Schema }
 import server/request_search
-import server/scenarios { Reply, TestClient, anonymous, as_user, kill, start }
+import server/scenarios { Reply, TestClient, anonymous, as_user, kill, start, start_command }
 import server/test_db
 import ./network { Band, Kbps, NeededKbps, Priority, Satellite, Site, Survey }
 import ./plan { Dish }
@@ -83,6 +83,15 @@ test "only admins hand out tokens, and a new token ends the last one" {
     expect admin().post("/accounts", `{"name": "eve", "role": "installer"}`).status() == 409
     expect admin().post("/accounts/2/token", "").status() == 201
     expect eve.post("/satellites", satellite_json("East")).status() == 401
+  })
+}
+
+test "the server doesn't start without an admin's token that's hard to guess"
+    with Keys, KeyChecks = FakeKeys.with_keys([("DATABASE_URL", "".bytes)]) {
+  if each(false, true) { Keys.put("ADMIN_TOKEN", "only 15 letters") }
+  test_db.run(main, database.Migrations.steps, autostart: false, () => {
+    server = start_command("")
+    expect server.wait_for_exit(10s) == 2 and server.stderr().contains("ADMIN_TOKEN")
   })
 }
 
@@ -556,6 +565,24 @@ test "an installer may look and survey, and a stranger may do nothing" {
       }
 
       expect ian.call(method, path, body).status() == installer_gets
+    }
+  })
+}
+
+test "an engineer may make every change to satellites and sites" {
+  with_server(() => {
+    eve = add_person("eve", :engineer)
+    for (method, path, body, status) in [
+      ("POST", "/satellites", satellite_json("Main"), 201),
+      ("PATCH", "/satellites/1", `{"spare_kbps": 5}`, 200),
+      ("POST", "/sites", site_json("Lalomanu"), 201),
+      ("PATCH", "/sites/1", `{"priority": "critical", "needed_kbps": 7}`, 200),
+      ("PUT", "/sites/1/survey", survey_json(), 200),
+      ("GET", plan_path, "", 200),
+      ("DELETE", "/sites/1", "", 204),
+      ("DELETE", "/satellites/1", "", 204),
+    ] {
+      expect eve.call(method, path, body).status() == status
     }
   })
 }
