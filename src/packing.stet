@@ -10,6 +10,11 @@ pub data Demand { kbps: Int, choices: List<Int> }
 // `make_way`. It isn't a time limit, so that the same network always gets the same plan.
 const repack_steps = 20_000_000
 
+// `sites` counts the one to be placed and those ahead of it. Later ones mustn't cost it any steps.
+fn steps_to_place(sites: Int) -> Int { repack_steps / sites }
+
+fn steps_to_make_way(sites: Int, satellites: Int) -> Int { repack_steps / (sites * satellites) }
+
 // Proposes places that also serve the last of `demands`, where `places` has the sites ahead of it.
 // Those that are placed may be moved to make room, but are never dropped.
 pub fn propose(demands: [Demand], spare_kbps: [Int], places: [Int?]) -> List<Int?>? {
@@ -30,7 +35,7 @@ pub fn propose(demands: [Demand], spare_kbps: [Int], places: [Int?]) -> List<Int
     layout.put(site, none)
   }
 
-  layout.repack([site], spare_kbps, repack_steps / demands.size)
+  layout.repack([site], spare_kbps, steps_to_place(demands.size))
   if layout.places[site] is none { none } else { layout.places }
 }
 
@@ -59,7 +64,7 @@ pub fn make_way(
   if not layout.unload(satellite, edit is_dead_end) {
     var left_to_others = copy spare_kbps
     left_to_others[satellite] -= kbps
-    layout.repack([], left_to_others, repack_steps / (demands.size * spare_kbps.size))
+    layout.repack([], left_to_others, steps_to_make_way(demands.size, spare_kbps.size))
   }
 
   if layout.places == places[..site] { none } else { layout.places }

@@ -67,6 +67,16 @@ test "two sites make way by trading places" {
 
 // ## Against trying every way
 
+// Random networks seldom take the longest search, so they wouldn't notice a smaller allowance.
+test "the steps are enough to try every way for 10 sites on 4 satellites" {
+  expect steps_to_place(10) >= every_way(10, 4)
+  expect steps_to_make_way(10, 4) >= every_way(9, 4)
+}
+
+fn every_way(sites: Int, satellites: Int) -> Int {
+  List.filled_by(sites, depth => satellites.pow(depth + 1)).sum()
+}
+
 fn can_all_fit(demands: [Demand], room: [Int]) -> Bool {
   first = demands.first() else return true
   first.choices.any(choice => {
