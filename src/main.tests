@@ -7,7 +7,9 @@ import tasks
 import server/access_test { Customer }
 import server/db { Schema }
 import server/request_search
-import server/scenarios { Reply, TestClient, anonymous, as_user, kill, start, start_command }
+import server/scenarios {
+  Reply, TestClient, anonymous, as_user, kill, set_peer, start, start_command, wait,
+}
 import server/test_db
 import ./network { Band, Kbps, NeededKbps, Priority, Satellite, Site, Survey }
 import ./plan { Dish }
@@ -365,6 +367,23 @@ test "a plan that's made during a change shows the network before it or after it
     after = admin().get(plan_path).body
     expect before != after
     for reply in [replies[0], replies[2]] { expect reply.body == before or reply.body == after }
+  })
+}
+
+test "when two plans are stuck on a slow database, a third gets 503, and later ones are made" {
+  with_server(() => {
+    add_island()
+    set_peer("sql", :slow(9s))
+    (statuses, _) = tasks.all(
+      () => tasks.map_index(3, _ => admin().get(plan_path).status()),
+      () => {
+        wait(31s)
+        set_peer("sql", :ok)
+      },
+    )
+
+    expect statuses.sorted() == [200, 200, 503]
+    expect admin().get(plan_path).status() == 200
   })
 }
 
