@@ -65,11 +65,16 @@ def new_survey():
     return {"bands": rng.sample(BANDS, 2), "horizon": horizon}
 
 
-def works(survey, satellite):
+def short_by(survey, satellite):
+    """Every angle here is in quarters of a degree, so floats are exact."""
     quarter = round(satellite["azimuth"] * 4)
     in_line = [survey["horizon"][n % ARCS] for n in (quarter // 2, (quarter + 1) // 2)]
-    is_clear = all(satellite["elevation"] - arc["elevation"] >= MARGIN for arc in in_line)
-    return is_clear and bool(set(survey["bands"]) & set(satellite["bands"]))
+    degrees = max(arc["elevation"] for arc in in_line) + MARGIN - satellite["elevation"]
+    return degrees if degrees > 0 else None
+
+
+def works(survey, satellite):
+    return short_by(survey, satellite) is None and bool(set(survey["bands"]) & set(satellite["bands"]))
 
 
 def check_plan(alternatives, sites, surveys):
@@ -81,7 +86,8 @@ def check_plan(alternatives, sites, surveys):
     assert [entry["site"] for entry in plan["sites"]] == in_order
 
     room = {satellite["id"]: satellite["spare_kbps"] for satellite in alternatives}
-    unassigned = set()
+    lists = {need: [] for need in ["visit", "part", "mast", "capacity"]}
+    by_id = {satellite["id"]: satellite for satellite in alternatives}
     for entry in plan["sites"]:
         site, outcome = entry["site"], entry["outcome"]
         open_to_it = [
@@ -94,11 +100,19 @@ def check_plan(alternatives, sites, surveys):
             room[outcome["satellite_id"]] -= site["needed_kbps"]
         else:
             assert outcome["needs"] and not open_to_it, entry
-            unassigned.add(site["id"])
+            assert sorted(p["satellite_id"] for p in outcome["prospects"]) == list(by_id), entry
+            for prospect in outcome["prospects"]:
+                expected = short_by(surveys[site["id"]], by_id[prospect["satellite_id"]])
+                assert prospect.get("short_by") == expected, entry
+
+            easiest = outcome["prospects"][0]
+            for need in easiest["needs"]:
+                lists[need].append((site, by_id[easiest["satellite_id"]], easiest.get("short_by")))
 
     work = call("GET", f"/satellites/1/work?margin={MARGIN}")
-    assert {job["site"]["id"] for jobs in work.values() for job in jobs} == unassigned
-    return len(sites) - len(unassigned)
+    for need, jobs in lists.items():
+        assert [(job["site"], job["satellite"], job.get("short_by")) for job in work[need]] == jobs, need
+    return sum(entry["outcome"]["status"] == "assigned" for entry in plan["sites"])
 
 
 def check_capacity_of_one_size(alternatives, surveys, kbps):
