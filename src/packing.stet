@@ -28,12 +28,8 @@ pub fn propose(demands: [Demand], spare_kbps: [Int], places: [Int?]) -> List<Int
   if demand.choices.is_empty() or demand.kbps > layout.room.sum() { return none }
 
   // A large site may need many small ones to leave, which takes a search for each of them.
-  var is_dead_end = List.filled(spare_kbps.size, false)
-  for satellite in demand.choices {
-    layout.put(site, satellite)
-    if layout.unload(satellite, edit is_dead_end) { return layout.places }
-    layout.put(site, none)
-  }
+  is_large = demands.any(other => other.kbps < demand.kbps)
+  if is_large and layout.unload_for(site) { return layout.places }
 
   layout.repack([site], spare_kbps, steps_to_place(demands.size))
   if layout.places[site] is none { none } else { layout.places }
@@ -122,6 +118,18 @@ fn Search.squeeze_in(edit self, edit layout: Layout, site: Int, satellite: Int) 
   }
 
   @roll_back(edit layout, start)
+  false
+}
+
+// Places a site on the first of its choices that can be unloaded enough.
+fn Layout.unload_for(edit self, site: Int) -> Bool {
+  var is_dead_end = List.filled(@room.size, false)
+  for satellite in @demands[site].choices {
+    @put(site, satellite)
+    if @unload(satellite, edit is_dead_end) { return true }
+    @put(site, none)
+  }
+
   false
 }
 
