@@ -18,11 +18,9 @@ pub fn Budget.allocate(self) -> List<Int?> {
   for site in 0..@demands.size {
     invariant places.size == site and @is_fair(places)
     invariant places == @after_turns(site)
-    invariant every ahead, place in places { (place is not none) == @is_served_at_its_turn(ahead) }
 
     proof first_is_as_fair(self, site + 1, places)
     places = @first(site + 1).take_turn(places)
-    proof first_is_as_fair(self, site + 1, places)
   }
 
   places
@@ -50,14 +48,7 @@ fn Budget.take_turn(self, places: [Int?]) -> List<Int?> {
     return proposal
   }
 
-  unmoved = places + [@demands[site].choices.first_where(choice => @has_room(places, site, choice))]
-  prove every count in 0..=site {
-    every satellite in 0..@spare_kbps.size {
-      @kbps_at(unmoved, count, satellite) == @kbps_at(places, count, satellite)
-    }
-  }
-
-  unmoved
+  places + [@demands[site].choices.first_where(choice => @has_room(places, site, choice))]
 }
 
 // Moves could open up room for a site that was turned away when its own search missed a tight fit.
@@ -268,13 +259,6 @@ proof fn first_is_as_fair(budget: Budget, size: Int, places: [Int?]) {
   require places.size <= size <= budget.demands.size
 
   claim budget.first(size).is_fair(places) == budget.is_fair(places)
-
-  prove every count in 0..=places.size {
-    every satellite in 0..budget.spare_kbps.size {
-      budget.first(size).kbps_at(places, count, satellite)
-        == budget.kbps_at(places, count, satellite)
-    }
-  }
 }
 
 // Whether a site is served doesn't depend on the sites after it.

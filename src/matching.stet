@@ -174,7 +174,6 @@ pub proof fn easiest_wastes_no_work(prospects: [Prospect], other: Prospect) {
   claim every need: Need { other.needs.has(need) == prospects[0].needs.has(need) }
   claim (prospects[0].short_by else 0) <= (other.short_by else 0)
 
-  size_counts_needs(prospects[0].needs)
   size_counts_needs(other.needs)
 }
 

@@ -96,7 +96,7 @@ pub fn make(dishes: [Dish], satellites: [Satellite], failed_id: Int, margin: Ele
     }
   }
 
-  // A reason is true.
+  // A reason is true: each prospect has just the work that's needed, and the exact `short_by`.
   claim every turn, entry in result.sites {
     if entry.outcome is :unassigned(reason) {
       any dish in dishes {
@@ -147,6 +147,15 @@ pub fn make(dishes: [Dish], satellites: [Satellite], failed_id: Int, margin: Ele
       failed_id,
       margin,
     )
+  }
+
+  // Without this, finding each assignment's dish takes the prover a long search.
+  prove every turn, entry in sites {
+    if entry.outcome is :assigned(assignment) {
+      dishes.has(queue[turn])
+        and queue[turn].site == entry.site
+        and is_sound(assignment, queue[turn], satellites, margin)
+    }
   }
 
   prove every satellite in satellites { kbps_on(satellite.id, sites) <= satellite.spare_kbps } by {

@@ -352,16 +352,6 @@ proof fn report_is_right(
     prove every at, satellite in alternatives {
       not can_take(satellite, queue[turn], entries[..turn], margin)
     }
-
-    prove every at, satellite in alternatives {
-      fits[at] == (fits[at] and not matching.is_workable(queue[turn].survey, satellite, margin))
-    }
-
-    prove every at, satellite in alternatives {
-      fits[at] or not has_room_for(satellite, queue[turn], entries[..turn])
-    }
-
-    prove every prospect in reason.prospects { not prospect.needs.is_empty() }
   }
 }
 

@@ -29,9 +29,7 @@ fn jobs_for(plan: Plan, need: Need) -> List<Job> {
   claim is_list_for(result, need, plan)
 
   var jobs = List<Job>()
-  for turn, entry in plan.sites {
-    invariant are_jobs_for(jobs, plan.sites[..turn].filter(done => has_need(done, need)), plan)
-
+  for entry in plan.sites {
     if entry.outcome is :unassigned(reason) and reason.needs.has(need) {
       jobs.push(job_of(plan, entry.site, reason))
     }
