@@ -29,6 +29,7 @@
 - A satellite's bands share one spare capacity.
 - Within a priority, the site that was entered first goes first.
 - A site may be put on a different satellite to make room for a later one, but never loses its place to it.
+- A site that's turned away stays turned away. If moves for a later site would show that it could have fitted after all, which only happens beyond the search's limit, those moves aren't made.
 - A site's easiest prospect has the fewest needs. Among those, capacity comes before a visit, then a part, then a mast, and a smaller shortfall before a larger one. A tie goes to the satellite that was entered first.
 - Each site's needs are judged alone, at its turn. Two sites may both be told that a part would do, when there's only room for one.
 - A plan isn't saved. It's made from the data as it stands, and the same data gives the same plan.

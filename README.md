@@ -54,15 +54,22 @@ Proved of the planner, for any sites, surveys, satellites and margin that it's g
 - An assigned satellite isn't the failed one, shares a band with the dish, and clears the recorded horizon by the margin, including arcs that span north.
 - No satellite is assigned more than its spare capacity, and the totals that are shown are true.
 - Every affected site appears exactly once, with an assignment or at least one need.
-- Sites are in order of priority. One is only left unassigned if no satellite that works for it has room beside the sites ahead of it, where the plan puts them.
-- A prospect lists a visit, a part or a mast exactly when the site needs that for the satellite.
+- Sites are in order of priority, and then of id. One is only left unassigned if no satellite that works for it has room beside the sites ahead of it, where the plan puts them.
+- Adding, changing or removing the sites after a site in that order never changes whether it's assigned. It may change which satellite it gets, and beyond the search's limit, whether a prospect lists capacity.
+- An unassigned site has exactly one prospect for each alternative, and no others. They're in the order that NOTES.md gives, and the site's `needs` are the first one's. No other prospect takes just a part of those needs, or the same needs with a lower mast.
+- A prospect lists a visit, a part or a mast exactly when the site needs that for the satellite. It has `short_by` just when it lists a mast, and that's exactly how far the horizon has to drop.
 - If a prospect doesn't list capacity, there's a way to fit the site on that satellite, and every assigned site ahead of it on one that works for it.
 - If a prospect lists capacity, the satellite has no room beside the sites ahead, where the plan puts them. That moving them wouldn't help is only tested.
+- Each list of work has exactly the sites with that need, once each and in the plan's order, with the first prospect's satellite and `short_by`. So a visit, a part or a mast that's listed is really needed for that satellite, and `short_by` is exact there too.
+
+Those proofs start from the rows once they're loaded, and stop before the JSON. They're about a plan that's returned, and don't rule out a panic or a timeout, which fails the request.
+
+Proved of the server: every route but `GET /healthz` is set up to require a token.
 
 Only tested:
 - That the search for room misses nothing within its limit, for assignments and for prospects. It's compared with trying every way on small networks, and with exact models on large ones of one bandwidth. What it proposes is checked on every call, so the rules above hold regardless.
-- Which prospect is easiest, the `short_by` that a plan shows, and the lists of work.
-- Saving and loading the data, the JSON, the roles, and requests that race.
-- Size. At the quotas (2,000 sites, 720 arcs each and 50 satellites) a plan takes under 2 seconds, and the server about 400 MB.
+- Saving and loading the data, and the JSON. After random changes through the routes, the server's plans and lists have to equal those made from a copy of what was entered.
+- Checking a token, what each role may do, requests that race, and the queue for plans.
+- Size. At the quotas (2,000 sites, 720 arcs each and 50 satellites) a script works the main rules out again from the built server's replies. There a plan was measured at 1 to 3 seconds, and the server at about 400 MB.
 
 Ranges, unique names and references are checked at run time, as data comes in.
