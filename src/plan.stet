@@ -149,15 +149,6 @@ pub fn make(dishes: [Dish], satellites: [Satellite], failed_id: Int, margin: Ele
     )
   }
 
-  // Without this, finding each assignment's dish takes the prover a long search.
-  prove every turn, entry in sites {
-    if entry.outcome is :assigned(assignment) {
-      dishes.has(queue[turn])
-        and queue[turn].site == entry.site
-        and is_sound(assignment, queue[turn], satellites, margin)
-    }
-  }
-
   prove every satellite in satellites { kbps_on(satellite.id, sites) <= satellite.spare_kbps } by {
     prove if not alternatives.has(satellite) {
       every entry in sites {

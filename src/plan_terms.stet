@@ -35,6 +35,8 @@ spec fn has_nowhere(
   failed_id: Int,
   margin: Elevation,
 ) -> Bool {
+  opaque
+
   every satellite in satellites {
     satellite.id == failed_id or not can_take(satellite, dish, ahead, margin)
   }
@@ -46,6 +48,8 @@ spec fn is_sound(
   satellites: [Satellite],
   margin: Elevation,
 ) -> Bool {
+  opaque
+
   any satellite in satellites {
     satellite.id == assignment.satellite_id
       and matching.is_workable(dish.survey, satellite, margin)
@@ -75,6 +79,8 @@ spec fn is_true(
   satellites: [Satellite],
   margin: Elevation,
 ) -> Bool {
+  opaque
+
   not reason.needs.is_empty()
     and needs_follow_first(reason)
     and every prospect in reason.prospects {
