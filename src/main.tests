@@ -88,6 +88,21 @@ test "only admins hand out tokens, and a new token ends the last one" {
   })
 }
 
+test "an admin whose token is replaced can't get another by a request that they'd already begun" {
+  with_server(() => {
+    mal = add_person("mal", :admin)
+    (held, _) = tasks.all(
+      () => mal.with_slow_body(1s).post("/accounts/2/token", `{}`),
+      () => {
+        wait(500ms)
+        expect admin().post("/accounts/2/token", "").status() == 201
+      },
+    )
+
+    expect held.status() == 401
+  })
+}
+
 test "the server doesn't start without an admin's token that's hard to guess"
     with Keys, KeyChecks = FakeKeys.with_keys([("DATABASE_URL", "".bytes)]) {
   if each(false, true) { Keys.put("ADMIN_TOKEN", "only 15 letters") }
