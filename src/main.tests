@@ -8,7 +8,7 @@ import server/access_test { Customer }
 import server/db { Schema }
 import server/request_search
 import server/scenarios {
-  Reply, TestClient, anonymous, as_user, kill, set_peer, start, start_command, wait,
+  Reply, TestClient, anonymous, as_user, kill, served_routes, set_peer, start, start_command, wait,
 }
 import server/test_db
 import ./network { Band, Kbps, NeededKbps, Priority, Satellite, Site, Survey }
@@ -617,6 +617,54 @@ test "an engineer may make every change to satellites and sites" {
       ("DELETE", "/satellites/1", "", 204),
     ] {
       expect eve.call(method, path, body).status() == status
+    }
+  })
+}
+
+// Each route that writes, with a body that it accepts.
+const every_write: List<(Text, Text, Text)> = [
+  ("POST", "/accounts", `{"name": "New", "role": "admin"}`),
+  ("POST", "/accounts/:id/token", `{}`),
+  ("POST", "/satellites", satellite_json("New")),
+  ("PATCH", "/satellites/:id", `{"spare_kbps": 5}`),
+  ("DELETE", "/satellites/:id", `{}`),
+  ("POST", "/sites", site_json("New")),
+  ("PATCH", "/sites/:id", `{"priority": "critical"}`),
+  ("PUT", "/sites/:id/survey", survey_json()),
+  ("DELETE", "/sites/:id", `{}`),
+]
+
+fn every_row() -> List<List<Text?>> {
+  test_db.rows("""
+    select account::text from account union select satellite::text from satellite
+    union select site::text from site union select survey::text from survey order by 1
+    """)
+}
+
+test "once a token has been replaced, no request that was begun with it changes anything" {
+  with_server(() => {
+    add_island()
+    _ = add("/satellites", satellite_json("Unused"))
+    for name in ["mal", "ada"] { _ = add_person(name, :admin) }
+
+    // A route that's added later has to be tried too.
+    expect Set.of(served_routes().filter(route => route.0 != "GET"))
+      == Set.of(every_write.map(write => (write.0, write.1)))
+
+    for (method, pattern, body) in every_write {
+      path = pattern.replace(":id", "3")
+      mal = with_token("mal", admin().post("/accounts/2/token", "").text_at("token"))
+      (held, rows_when_replaced) = tasks.all(
+        () => mal.with_slow_body(1s).call(method, path, body),
+        () => {
+          wait(200ms)
+          expect admin().post("/accounts/2/token", "").status() == 201
+          every_row()
+        },
+      )
+
+      expect held.status() == 401 and every_row() == rows_when_replaced
+      expect admin().call(method, path, body).status() < 300
     }
   })
 }
