@@ -13,6 +13,7 @@
 7. Within the limit that README.md gives, no site is told to buy capacity on a satellite when work at the site would be enough to use it.
 8. When a prospect doesn't list capacity, the site and every assigned site ahead of it can really fit.
 9. Only engineers change satellites, priorities and bandwidths, and strangers see nothing.
+10. Once a token has been replaced, it changes nothing, even by a request that had already begun.
 
 ## Other rules
 - A site needs a visit if its dish has no survey, or its survey leaves out the satellite's direction. An unrecorded direction is never taken for open sky. Turning an assigned dish toward its new satellite isn't a visit.

@@ -9,7 +9,7 @@ import server/verbs { Verbs }
 import ./access { Admin, Role }
 import ./network { Name }
 
-pub fn add_routes(edit router: http.Router<Text>) {
+pub fn add_routes(edit router: http.Router<access.Login>) {
   router.change("POST /accounts", add_account)
   router.change("POST /accounts/:id/token", replace_token)
 }

@@ -16,7 +16,7 @@ import ./satellites
 import ./sites
 import ./surveys
 
-fn add_routes(edit router: http.Router<Text>) {
+fn add_routes(edit router: http.Router<access.Login>) {
   // Every route but the health check refuses a stranger.
   claim before http.Router.adds(_, route, _) {
     route.entry is :credential | :staff or route.text == "GET /healthz"

@@ -669,6 +669,32 @@ test "once a token has been replaced, no request that was begun with it changes 
   })
 }
 
+test "a change that races its token's replacement is saved before that's answered, or not at all" {
+  with_server(() => {
+    add_first_site()
+    _ = add_person("mal", :engineer)
+    var statuses = Set<Int>()
+    for head_start in 0..10 {
+      mal = with_token("mal", admin().post("/accounts/2/token", "").text_at("token"))
+      set_peer("sql", :slow(100ms))
+      (change, rows_when_replaced) = tasks.all(
+        () => mal.patch("/sites/1", site_json("Name {head_start}")),
+        () => {
+          wait(100ms * head_start)
+          expect admin().post("/accounts/2/token", "").status() == 201
+          every_row()
+        },
+      )
+
+      set_peer("sql", :ok)
+      expect every_row() == rows_when_replaced
+      statuses.add(change.status())
+    }
+
+    expect statuses == Set.of([200, 401])
+  })
+}
+
 fn set_up_crew(name: Str) -> Customer {
   engineer = add_person("{name} engineer", :engineer)
   installer = add_person("{name} installer", :installer)

@@ -3,10 +3,10 @@ import error
 import json
 import sql { Row }
 import server/db
-import server/http { SignedIn }
+import server/http
 import server/slots
 import server/verbs { Verbs }
-import ./access
+import ./access { Reader }
 import ./network { Satellite, Site, Survey }
 import ./plan { Dish, Plan }
 import ./sky { Elevation }
@@ -15,7 +15,7 @@ import ./work { Work }
 // At the quotas, a plan reads about 80 MB of surveys. So only a few are made at once.
 const plans_at_once = 2
 
-pub fn add_routes(edit router: http.Router<Text>) {
+pub fn add_routes(edit router: http.Router<access.Login>) {
   router.with(http.Options { memory: 512 << 20, cpu: 10s, time_limit: 60s }, group => {
     group.read("GET /satellites/:id/plan", show_plan)
     group.read("GET /satellites/:id/work", show_work)
@@ -24,7 +24,7 @@ pub fn add_routes(edit router: http.Router<Text>) {
 
 data Terms is http.Query { margin: Elevation }
 
-fn show_plan(caller: SignedIn<Text>, request: http.Request, id: Int, terms: Terms) -> Plan {
+fn show_plan(caller: Reader, request: http.Request, id: Int, terms: Terms) -> Plan {
   slots.run_when_free(
     "plans",
     () => plans_at_once,
@@ -33,7 +33,7 @@ fn show_plan(caller: SignedIn<Text>, request: http.Request, id: Int, terms: Term
   ) else fail error.unavailable("Too many plans are being made. Try again soon.")
 }
 
-fn show_work(caller: SignedIn<Text>, request: http.Request, id: Int, terms: Terms) -> Work {
+fn show_work(caller: Reader, request: http.Request, id: Int, terms: Terms) -> Work {
   work.lists(show_plan(caller, request, id, terms))
 }
 
@@ -49,7 +49,7 @@ fn DishRow.dish(self) -> Dish {
   Dish { site: @site, survey }
 }
 
-fn make_plan(caller: SignedIn<Text>, request: http.Request, id: Int, margin: Elevation) -> Plan {
+fn make_plan(caller: Reader, request: http.Request, id: Int, margin: Elevation) -> Plan {
   (satellites, rows) = db.snapshot(tx => {
     all_satellites = tx.all<Satellite>("select * from {access.satellites(caller)} order by id")
     if not all_satellites.any(satellite => satellite.id == id) { fail error.not_found() }

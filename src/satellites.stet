@@ -3,18 +3,18 @@ import error
 import json { Json }
 import sql { Row }
 import server/db { Page, Tx }
-import server/http { Created, SignedIn }
+import server/http { Created }
 import server/owned
 import server/row
 import server/verbs { Verbs }
-import ./access { Engineer }
+import ./access { Engineer, Reader }
 import ./network { Bands, Kbps, Name, Satellite }
 import ./sky { Azimuth, Elevation }
 
 // A plan compares every site with every satellite, so this bounds its work.
 const max_satellites = 50
 
-pub fn add_routes(edit router: http.Router<Text>) {
+pub fn add_routes(edit router: http.Router<access.Login>) {
   router.read("GET /satellites", list_satellites)
   router.read("GET /satellites/:id", show_satellite)
   router.change("POST /satellites", add_satellite)
@@ -22,11 +22,11 @@ pub fn add_routes(edit router: http.Router<Text>) {
   router.change("DELETE /satellites/:id", remove_satellite)
 }
 
-fn list_satellites(caller: SignedIn<Text>, paging: owned.Wanted<100>) -> Page<Satellite> {
+fn list_satellites(caller: Reader, paging: owned.Wanted<100>) -> Page<Satellite> {
   db.page<Satellite>(access.satellites(caller), "id", paging.page())
 }
 
-fn show_satellite(caller: SignedIn<Text>, id: Int) -> Satellite {
+fn show_satellite(caller: Reader, id: Int) -> Satellite {
   error.found(db.find<Satellite>(access.satellites(caller), id))
 }
 
@@ -69,7 +69,7 @@ fn change_satellite(
 }
 
 fn remove_satellite(engineer: Engineer, edit tx: Tx, id: Int) {
-  sites = access.sites(engineer.caller)
+  sites = access.sites(engineer.reader)
   if tx.one<Int>("select id from {sites} where satellite_id = {id} limit 1") is not none {
     fail error.conflict("Sites still use that satellite.", code: "in_use")
   }

@@ -3,17 +3,17 @@ import error
 import json { Json }
 import sql { Row }
 import server/db { Page, Tx }
-import server/http { Created, SignedIn }
+import server/http { Created }
 import server/owned
 import server/row
 import server/verbs { Verbs }
-import ./access { Engineer }
+import ./access { Engineer, Reader }
 import ./network { Name, NeededKbps, Priority, Site }
 
 // A plan holds all of its sites in memory.
 const max_sites = 2_000
 
-pub fn add_routes(edit router: http.Router<Text>) {
+pub fn add_routes(edit router: http.Router<access.Login>) {
   router.read("GET /sites", list_sites)
   router.read("GET /sites/:id", show_site)
   router.change("POST /sites", add_site)
@@ -21,11 +21,11 @@ pub fn add_routes(edit router: http.Router<Text>) {
   router.change("DELETE /sites/:id", remove_site)
 }
 
-fn list_sites(caller: SignedIn<Text>, paging: owned.Wanted<100>) -> Page<Site> {
+fn list_sites(caller: Reader, paging: owned.Wanted<100>) -> Page<Site> {
   db.page<Site>(access.sites(caller), "id", paging.page())
 }
 
-fn show_site(caller: SignedIn<Text>, id: Int) -> Site {
+fn show_site(caller: Reader, id: Int) -> Site {
   error.found(db.find<Site>(access.sites(caller), id))
 }
 
@@ -38,7 +38,7 @@ data Details is Json, Row {
 
 // The foreign key would refuse it too, but without naming the field.
 fn check_satellite(engineer: Engineer, edit tx: Tx, id: Int) {
-  found = tx.one<Int>("select id from {access.satellites(engineer.caller)} where id = {id}")
+  found = tx.one<Int>("select id from {access.satellites(engineer.reader)} where id = {id}")
   _ = error.check_field("satellite_id", found, "isn't a satellite's id")
 }
 
