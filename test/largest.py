@@ -77,11 +77,18 @@ def works(survey, satellite):
     return short_by(survey, satellite) is None and bool(set(survey["bands"]) & set(satellite["bands"]))
 
 
-def check_plan(alternatives, sites, surveys):
+def timed_plan():
     began = time.monotonic()
     plan = call("GET", PLAN)
-    print(f"a plan took {time.monotonic() - began:.1f} s")
+    seconds = time.monotonic() - began
+    print(f"a plan took {seconds:.1f} s")
+    # It should take only a few, but this may be a slow machine.
+    assert seconds < 15, f"a plan took {seconds:.0f} s"
+    return plan
 
+
+def check_plan(alternatives, sites, surveys):
+    plan = timed_plan()
     in_order = sorted(sites, key=lambda site: (PRIORITIES.index(site["priority"]), site["id"]))
     assert [entry["site"] for entry in plan["sites"]] == in_order
 
@@ -135,6 +142,40 @@ def check_capacity_of_one_size(alternatives, surveys, kbps):
     assert fits_by_moving > 0
 
 
+def crowded_island(full, homes, chain, hotel_choices):
+    """Returns each alternative's spare kbps, and each site's kbps and the alternatives that it sees.
+
+    The first `full` satellites have no room. The homes on the next one see all of those, but can
+    only leave by a chain of moves. Even with all of them gone, there's too little room for a hotel.
+    """
+    spare = [10] * full + [10 * homes] * (chain + 1)
+    demands = [(10, range(full))] * full
+    for at in range(full, full + chain):
+        demands += [(10, [*range(full), at, at + 1])] * homes
+        # This much more room draws the homes here, and then one site takes it.
+        extra = 10**6 * (SATELLITES - at)
+        spare[at] += extra
+        demands.append((extra, [at]))
+
+    demands += [(10 * homes + 5, hotel_choices)] * (SITES - len(demands))
+    return spare + [10**6] * (SATELLITES - 1 - len(spare)), demands
+
+
+def check_crowded_island(alternatives, sites, **shape):
+    spare, demands = crowded_island(**shape)
+    for at, (satellite, kbps) in enumerate(zip(alternatives, spare, strict=True)):
+        changes = {"bands": ["ku"], "azimuth": 5 * at, "elevation": 30, "spare_kbps": kbps}
+        call("PATCH", f"/satellites/{satellite['id']}", changes)
+    for site, (kbps, choices) in zip(sites, demands, strict=True):
+        call("PATCH", f"/sites/{site['id']}", {"priority": "normal", "needed_kbps": kbps})
+        horizon = [{"from": 5 * at, "to": 5 * at + 1, "elevation": 0} for at in choices]
+        call("PUT", f"/sites/{site['id']}/survey", {"bands": ["ku"], "horizon": horizon})
+
+    hotel = demands[-1]
+    are_assigned = [entry["outcome"]["status"] == "assigned" for entry in timed_plan()["sites"]]
+    assert are_assigned == [demand != hotel for demand in demands], shape
+
+
 def main():
     satellites = [call("POST", "/satellites", new_satellite(n), 201) for n in range(SATELLITES)]
     sites = [call("POST", "/sites", new_site(n), 201) for n in range(SITES)]
@@ -163,6 +204,8 @@ def main():
     # With no room at all, every site has a reason for every satellite, which is the largest reply.
     alternatives = [call("PATCH", f"/satellites/{s['id']}", {"spare_kbps": 0}) for s in alternatives]
     assert check_plan(alternatives, sites, surveys) == 0
+
+    check_crowded_island(alternatives, sites, full=45, homes=500, chain=2, hotel_choices=[45])
 
 
 server = subprocess.Popen([os.environ["PROGRAM"]], env={**os.environ, "ADMIN_TOKEN": TOKEN})
