@@ -207,6 +207,14 @@ def main():
 
     check_crowded_island(alternatives, sites, full=45, homes=500, chain=2, hotel_choices=[45])
 
+    # However long the searches are, the plan comes in time, whether they're made to place a site on
+    # one satellite or on several, or to find what it would need.
+    for choice_count in [0, 1, 20]:
+        full, chain = rng.randrange(20, 40), rng.randrange(2, 8)
+        homes = rng.randrange(900, 1500) // chain
+        choices = [full, *rng.sample(range(full), full)][:choice_count]
+        check_crowded_island(alternatives, sites, full=full, homes=homes, chain=chain, hotel_choices=choices)
+
 
 server = subprocess.Popen([os.environ["PROGRAM"]], env={**os.environ, "ADMIN_TOKEN": TOKEN})
 try:
