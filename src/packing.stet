@@ -15,6 +15,10 @@ fn steps_to_place(sites: Int) -> Int { repack_steps / sites }
 
 fn steps_to_make_way(sites: Int, satellites: Int) -> Int { repack_steps / (sites * satellites) }
 
+// Unloading a satellite takes a search for each site that leaves, and if it fails, the next large
+// site starts again. So it stops after this many steps, which lets hundreds leave at the quotas.
+const unload_steps = 2_000_000
+
 // Proposes places that also serve the last of `demands`, where `places` has the sites ahead of it.
 // Those that are placed may be moved to make room, but are never dropped.
 pub fn propose(demands: [Demand], spare_kbps: [Int], places: [Int?]) -> List<Int?>? {
@@ -57,7 +61,8 @@ pub fn make_way(
   if kbps > layout.room.sum() { return none }
 
   layout.room[satellite] -= kbps
-  if not layout.unload(satellite, edit is_dead_end) {
+  var steps_left = unload_steps
+  if not layout.unload(satellite, edit is_dead_end, edit steps_left) {
     var left_to_others = copy spare_kbps
     left_to_others[satellite] -= kbps
     layout.repack([], left_to_others, steps_to_make_way(demands.size, spare_kbps.size))
@@ -82,14 +87,15 @@ fn Layout.put(edit self, site: Int, place: Int?) {
 // ## Moving sites aside
 
 // Each satellite is cleared at most once, which keeps a search short. `undo` has each move's site,
-// and where that was before.
-type Search { is_tried: List<Bool>, undo: List<(Int, Int?)> = [] }
+// and where that was before. `steps` counts the sites and choices that it has had to look through.
+type Search { is_tried: List<Bool>, undo: List<(Int, Int?)> = [], steps: Int = 0 }
 
 // Places a site, if need be by moving others, which may in turn move others. If it returns false,
 // the layout is as it was. Where all sites need the same bandwidth, it finds a way if there's one.
 // allow(may-not-terminate): each level marks another satellite as tried.
 fn Search.make_room(edit self, edit layout: Layout, site: Int) -> Bool {
   demand = layout.demands[site]
+  @steps += demand.choices.size
   roomiest = demand.choices.max_by(choice => layout.room[choice]) else return false
   if layout.room[roomiest] >= demand.kbps {
     @move(edit layout, site, roomiest)
@@ -107,6 +113,7 @@ fn Search.make_room(edit self, edit layout: Layout, site: Int) -> Bool {
 
 // Puts a site on a full satellite, and moves others off until it fits.
 fn Search.squeeze_in(edit self, edit layout: Layout, site: Int, satellite: Int) -> Bool {
+  @steps += layout.places.size
   start = @undo.size
   @move(edit layout, site, satellite)
   for other in 0..layout.places.size {
@@ -123,19 +130,24 @@ fn Search.squeeze_in(edit self, edit layout: Layout, site: Int, satellite: Int) 
 
 // Places a site on the first of its choices that can be unloaded enough.
 fn Layout.unload_for(edit self, site: Int) -> Bool {
-  var is_dead_end = List.filled(@room.size, false)
+  var is_dead_end = List.filled(@room.size, false), steps_left = unload_steps
   for satellite in @demands[site].choices {
     @put(site, satellite)
-    if @unload(satellite, edit is_dead_end) { return true }
+    if @unload(satellite, edit is_dead_end, edit steps_left) { return true }
     @put(site, none)
   }
 
   false
 }
 
-// Moves sites off a satellite until its room is no longer negative. If it returns false, those that
-// could move have still done so.
-fn Layout.unload(edit self, satellite: Int, edit is_dead_end: List<Bool>) -> Bool {
+// Moves sites off a satellite until its room is no longer negative. If it returns false, some may
+// still have moved. One can leave whatever it costs, which is all that sites of one size need.
+fn Layout.unload(
+  edit self,
+  satellite: Int,
+  edit is_dead_end: List<Bool>,
+  edit steps_left: Int,
+) -> Bool {
   var is_avoided = copy is_dead_end
   is_avoided[satellite] = true
   for site in 0..@places.size {
@@ -147,9 +159,12 @@ fn Layout.unload(edit self, satellite: Int, edit is_dead_end: List<Bool>) -> Boo
     if not search.make_room(edit self, site) {
       @put(site, satellite)
       is_avoided = search.is_tried
+      continue
     }
 
     if @room[satellite] >= 0 { return true }
+    steps_left -= search.steps
+    if steps_left <= 0 { return false }
   }
 
   // Until now, the satellites that were tried might have had a way out through this one.

@@ -29,10 +29,11 @@ test "a move can set off a long chain of others" {
 }
 
 test "a large site is placed when many small ones have to leave by the same chain of moves" {
-  demands = List.filled(30, demand(1, [1, 2])) + List.filled(30, demand(1, [0, 1]))
-  before = List.filled(30, some(1)) + List.filled(30, some(0))
-  expect propose(demands + [demand(30, [0])], [30, 30, 30], before)
-    == some(List.filled(30, some(2)) + List.filled(30, some(1)) + [some(0)])
+  many = each(30, 999)  // Twice the second is as many as the quota allows.
+  demands = List.filled(many, demand(1, [1, 2])) + List.filled(many, demand(1, [0, 1]))
+  before = List.filled(many, some(1)) + List.filled(many, some(0))
+  expect propose(demands + [demand(many, [0])], [many, many, many], before)
+    == some(List.filled(many, some(2)) + List.filled(many, some(1)) + [some(0)])
 }
 
 test "a search that can't succeed gives up, and later sites are still served" {
