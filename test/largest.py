@@ -1,39 +1,14 @@
 #!/usr/bin/env python3
 """Fills the built server to its quotas, and checks its plans by working each rule out again."""
-import http.client
-import json
-import os
 import random
-import subprocess
-import time
 from concurrent.futures import ThreadPoolExecutor
 
-SITES, SATELLITES, ARCS, MARGIN = 2000, 50, 720, 5
-PLAN = f"/satellites/1/plan?margin={MARGIN}"
+from built_server import MARGIN, PLAN, SATELLITES, SITES, call, timed_plan, with_server
+
+ARCS = 720
 PRIORITIES = ["critical", "high", "normal"]
 BANDS = ["l", "s", "c", "x", "ku", "ka"]
-TOKEN = "the admin's token for this script"
 rng = random.Random(1)
-
-
-def call(method, path, body=None, status=200):
-    connection = http.client.HTTPConnection("127.0.0.1", int(os.environ["PORT"]), timeout=120)
-    headers = {"authorization": f"Bearer {TOKEN}", "content-type": "application/json"}
-    connection.request(method, path, body and json.dumps(body), headers)
-    reply = connection.getresponse()
-    text = reply.read()
-    connection.close()
-    assert reply.status == status, (method, path, reply.status, text[:300])
-    return json.loads(text)
-
-
-def wait_for_server():
-    for _ in range(300):
-        try:
-            return call("GET", "/satellites")
-        except ConnectionError:
-            time.sleep(0.1)
-    raise SystemExit("the server didn't start")
 
 
 def new_satellite(number):
@@ -75,16 +50,6 @@ def short_by(survey, satellite):
 
 def works(survey, satellite):
     return short_by(survey, satellite) is None and bool(set(survey["bands"]) & set(satellite["bands"]))
-
-
-def timed_plan():
-    began = time.monotonic()
-    plan = call("GET", PLAN)
-    seconds = time.monotonic() - began
-    print(f"a plan took {seconds:.1f} s")
-    # It should take only a few, but this may be a slow machine.
-    assert seconds < 15, f"a plan took {seconds:.0f} s"
-    return plan
 
 
 def check_plan(alternatives, sites, surveys):
@@ -142,40 +107,6 @@ def check_capacity_of_one_size(alternatives, surveys, kbps):
     assert fits_by_moving > 0
 
 
-def crowded_island(full, homes, chain, hotel_choices):
-    """Returns each alternative's spare kbps, and each site's kbps and the alternatives that it sees.
-
-    The first `full` satellites have no room. The homes on the next one see all of those, but can
-    only leave by a chain of moves. Even with all of them gone, there's too little room for a hotel.
-    """
-    spare = [10] * full + [10 * homes] * (chain + 1)
-    demands = [(10, range(full))] * full
-    for at in range(full, full + chain):
-        demands += [(10, [*range(full), at, at + 1])] * homes
-        # This much more room draws the homes here, and then one site takes it.
-        extra = 10**6 * (SATELLITES - at)
-        spare[at] += extra
-        demands.append((extra, [at]))
-
-    demands += [(10 * homes + 5, hotel_choices)] * (SITES - len(demands))
-    return spare + [10**6] * (SATELLITES - 1 - len(spare)), demands
-
-
-def check_crowded_island(alternatives, sites, **shape):
-    spare, demands = crowded_island(**shape)
-    for at, (satellite, kbps) in enumerate(zip(alternatives, spare, strict=True)):
-        changes = {"bands": ["ku"], "azimuth": 5 * at, "elevation": 30, "spare_kbps": kbps}
-        call("PATCH", f"/satellites/{satellite['id']}", changes)
-    for site, (kbps, choices) in zip(sites, demands, strict=True):
-        call("PATCH", f"/sites/{site['id']}", {"priority": "normal", "needed_kbps": kbps})
-        horizon = [{"from": 5 * at, "to": 5 * at + 1, "elevation": 0} for at in choices]
-        call("PUT", f"/sites/{site['id']}/survey", {"bands": ["ku"], "horizon": horizon})
-
-    hotel = demands[-1]
-    are_assigned = [entry["outcome"]["status"] == "assigned" for entry in timed_plan()["sites"]]
-    assert are_assigned == [demand != hotel for demand in demands], shape
-
-
 def main():
     satellites = [call("POST", "/satellites", new_satellite(n), 201) for n in range(SATELLITES)]
     sites = [call("POST", "/sites", new_site(n), 201) for n in range(SITES)]
@@ -205,21 +136,5 @@ def main():
     alternatives = [call("PATCH", f"/satellites/{s['id']}", {"spare_kbps": 0}) for s in alternatives]
     assert check_plan(alternatives, sites, surveys) == 0
 
-    check_crowded_island(alternatives, sites, full=45, homes=500, chain=2, hotel_choices=[45])
 
-    # However long the searches are, the plan comes in time, whether they're made to place a site on
-    # one satellite or on several, or to find what it would need.
-    for choice_count in [0, 1, 20]:
-        full, chain = rng.randrange(20, 40), rng.randrange(2, 8)
-        homes = rng.randrange(900, 1500) // chain
-        choices = [full, *rng.sample(range(full), full)][:choice_count]
-        check_crowded_island(alternatives, sites, full=full, homes=homes, chain=chain, hotel_choices=choices)
-
-
-server = subprocess.Popen([os.environ["PROGRAM"]], env={**os.environ, "ADMIN_TOKEN": TOKEN})
-try:
-    wait_for_server()
-    main()
-finally:
-    server.terminate()
-    server.wait()
+with_server(main)
