@@ -275,6 +275,15 @@ test "critical sites that only just fit still do when many normal ones are added
     == List.filled(clinics.size, true) + List.filled(stores.size, false)
 }
 
+test "a critical site that only lacks a part isn't told to buy capacity when normal ones are added" {
+  sizes: List<NeededKbps> = [33, 39, 34, 22, 29, 13, 36, 25, 28]
+  clinics = List.filled_by(sizes.size, id => dish(id, sizes[id], :critical))
+  hospital = dish(9, 29, :critical, survey([:c]))
+  hotels = List.filled_by(each(0, 1990), at => dish(100 + at, 1000))
+  plan = make(clinics + [hospital] + hotels, around_the_sky([79, 70, 67, 72]), failed_id, 5)
+  expect answers(plan)[9] == "2 part, 4 part, 3 part+capacity, 5 part+capacity"
+}
+
 // Hills hide about half of the satellites that are around the sky.
 fn draw_hills(edit rng: random.Rng, satellite_count: Int) -> Survey {
   horizon = List.filled_by(satellite_count, at => Arc {
