@@ -310,3 +310,23 @@ test "later sites make no difference to which of the earlier ones are assigned" 
     expect are_assigned(dishes[..count], alternatives) == whole[..count]
   }
 }
+
+// The first ten would fill the satellites exactly, so finding their room takes a long search.
+test "later sites make no difference to the prospects of the first 10 on 4 alternatives" {
+  var rng = random.new(each(0..12)), spare = List.filled(4, 0)
+  first = List.filled_by(10, id => {
+    kbps = 100 + rng.below(50)
+    spare[rng.below(4)] += kbps
+    dish(id, kbps, :critical, if id == 9 { survey([:c]) } else { survey() })
+  })
+
+  later = List.filled_by(1990, at => {
+    kbps = 1 + rng.below(1000)
+    dish(100 + at, kbps, Priority.all[rng.below(3)], draw_hills(edit rng, 4))
+  })
+
+  alternatives = around_the_sky(spare.map(kbps => Kbps(kbps)))
+  alone = make(first, alternatives, failed_id, 5).sites[9]
+  expect alone.outcome is :unassigned(reason) and reason.needs == [:part]
+  expect make(first + later, alternatives, failed_id, 5).sites[9] == alone
+}
