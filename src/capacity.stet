@@ -131,8 +131,9 @@ fn Budget.make_way(
   edit is_dead_end: List<Bool>,
 ) -> Bool {
   if @has_room(layout, site, satellite) { return true }
-  proposal = packing.make_way(@demands, @spare_kbps, layout, site, satellite, edit is_dead_end)
-    else return false
+  up_to_site = @demands[..site + 1]
+  proposal =
+    packing.make_way(up_to_site, @spare_kbps, layout, satellite, edit is_dead_end) else return false
 
   if @may_replace(proposal, layout, site) { layout = proposal }
   @has_room(layout, site, satellite)

@@ -39,9 +39,10 @@ pub fn propose(demands: [Demand], spare_kbps: [Int], places: [Int?]) -> List<Int
   if layout.places[site] is none { none } else { layout.places }
 }
 
-// Proposes other places for the sites ahead of `site`, when `places` leaves it too little room on
-// `satellite`, which needn't be one of its choices. It returns none if it moves no site. Moves that
-// don't free enough are still proposed, so that another site's search needn't find them again.
+// Proposes other places for the sites ahead of the last of `demands`, when `places` leaves it too
+// little room on `satellite`, which needn't be one of its choices. It returns none if it moves no
+// site. Moves that don't free enough are still proposed, so that another site's search needn't find
+// them again.
 //
 // One site's calls share `is_dead_end`, so that they don't each search the same full satellites.
 // Where all sites need the same bandwidth, that loses nothing, whatever places they start from.
@@ -49,10 +50,10 @@ pub fn make_way(
   demands: [Demand],
   spare_kbps: [Int],
   places: [Int?],
-  site: Int,
   satellite: Int,
   edit is_dead_end: List<Bool>,
 ) -> List<Int?>? {
+  site = demands.size - 1
   kbps = demands[site].kbps
   if kbps > spare_kbps[satellite] { return none }
 

@@ -49,7 +49,7 @@ test "a search that can't succeed gives up, and later sites are still served" {
 fn way_for_last(demands: [Demand], spare_kbps: [Int], places: [Int]) -> List<Int>? {
   var is_dead_end = List.filled(spare_kbps.size, false)
   before = places.map(place => some(place))
-  after = try make_way(demands, spare_kbps, before, places.size, 0, edit is_dead_end)
+  after = try make_way(demands, spare_kbps, before, 0, edit is_dead_end)
   after.map(place => place else panic("no site is dropped"))
 }
 
