@@ -1,7 +1,9 @@
 # Notes
 
 ## Open questions for the owner
-- **Should work for one satellite come before capacity on another?** Say that a site lacks only capacity on Ku, and only a part for Ka. Both prospects are shown, but by the order below its `needs` is `capacity`, and so is its list of work. So rule 7 is taken to be about each prospect. If it's meant across satellites, prospects without `capacity` should come first.
+- **Should work for one satellite come before capacity on another?** Say that a site lacks only capacity on Ku, and only a part for Ka. Both prospects are shown, but by the order below its `needs` is `capacity`, and so is its list of work. So rule 7 is about each prospect, which is narrower than your "nobody is told to buy capacity when work at the site would be enough". If that's meant across satellites, prospects without `capacity` should come first. Then any visit, part or mast, however tall, would be advised before any capacity.
+- **Must a site be assigned once its listed work is done?** Beyond the search's limit it may not be. A site can be told that a mast alone will do, build it, and then be told to buy capacity. The room is real (rule 8), but prospects and assignments come from different searches, and the one for prospects also gains from moves that were made for later sites. On made-up islands this hit no prospect at 30 sites, about 1 in 1,000 at 80 sites on 4 alternatives, and 1 in 80 at 200 on 12. One search for both would end it, and would leave later sites no say in a prospect. But it would change some assignments, and list `capacity` for some tight fits that are found today.
+- **Should admins be able to list and close accounts?** They can't. Shutting someone out takes their account's id, which is only shown as it's added, and nobody can see the accounts that another admin has made.
 
 ## Rules that must always hold
 1. No dish is sent to a satellite that doesn't clear its recorded horizon by the required margin, even where the obstruction spans north.
@@ -35,5 +37,6 @@
 - Each site's needs are judged alone, at its turn. Two sites may both be told that a part would do, when there's only room for one.
 - A plan isn't saved. It's made from the data as it stands, and the same data gives the same plan.
 - Two plans are made at once. Another waits up to 30 seconds, and then gets 503.
+- `GET /healthz` only says that the server is running. It answers 200 while the database is down, when other routes answer 503.
 - Names of sites, of satellites and of accounts are unique as they're spelled, and have up to 100 characters. A bandwidth is at most 1,000,000,000 kbps.
 - A satellite that sites use can't be removed. Removing a site removes its survey.

@@ -41,12 +41,13 @@ Each takes a bearer token, apart from `GET /healthz`. An engineer may do all tha
 | `POST /accounts` | admin | `name` and `role`, which is `installer`, `engineer` or `admin` |
 | `POST /accounts/:id/token` | admin | Issues the account's token, and ends its last one |
 
+- `ADMIN_TOKEN` signs in as account 1, and only ends when the setting is changed. A token that's issued for account 1 works beside it, and only ends when another is issued.
 - Bands are `l`, `s`, `c`, `x`, `ku` and `ka`. Priorities are `critical`, `high` and `normal`.
 - Angles are degrees, with up to two decimal places. Azimuths run from 0 to 360, clockwise from true north, and elevations from 0 to 90.
 - A horizon is a list of arcs, each running clockwise from `from` to `to`. Record open sky too, with an elevation of 0, since a direction that's left out takes a visit.
 - An unassigned site has `prospects`, which say what it would need for each alternative, easiest first. Its own `needs` are the first one's.
 - A prospect lists `capacity` if the site wouldn't fit on that satellite beside the assigned sites ahead of it, even with those moved among the satellites that work for them. Later sites don't count.
-- The search for room is exact if all sites need the same bandwidth, and for up to 10 sites on 4 alternatives. Beyond that limit it may miss a tight fit, and so turn a site away or list `capacity`. It never leaves `capacity` out when there's no fit.
+- The search for room is exact if all sites need the same bandwidth, and for a plan's first 10 sites on up to 4 alternatives. Beyond that limit it may miss a tight fit, or one that takes hundreds of moves. It then lists `capacity` or turns a site away, even one that has done the work that its prospect listed. It never leaves `capacity` out when there's no fit.
 
 ## What's proved, and what's tested
 
@@ -69,7 +70,7 @@ Proved of the server: every route but `GET /healthz` is set up to require a toke
 Only tested:
 - That the search for room misses nothing within its limit, for assignments and for prospects. It's compared with trying every way on small networks, and with exact models on large ones of one bandwidth. What it proposes is checked on every call, so the rules above hold regardless.
 - Saving and loading the data, and the JSON. After random changes through the routes, the server's plans and lists have to equal those made from a copy of what was entered.
-- Checking a token, what each role may do, requests that race, and the queue for plans.
-- Size. At the quotas (2,000 sites, 720 arcs each and 50 satellites) a script works the main rules out again from the built server's replies. There a plan was measured at 1 to 3 seconds, and the server at about 400 MB.
+- Checking a token, that a replaced one changes nothing, what each role may do, requests that race, and the queue for plans.
+- Size. At the quotas (2,000 sites, 720 arcs each and 50 satellites) a script works the main rules out again from the built server's replies. There a plan was measured at 1 to 3 seconds, and the server at about 400 MB. Another script times plans on islands that are made to draw the search out.
 
 Ranges, unique names and references are checked at run time, as data comes in.

@@ -88,6 +88,15 @@ test "only admins hand out tokens, and a new token ends the last one" {
   })
 }
 
+test "a token that's issued for account 1 works beside the setting's" {
+  with_server(() => {
+    issued = with_token("second", admin().post("/accounts/1/token", "").text_at("token"))
+    expect issued.post("/satellites", satellite_json("East")).status() == 201
+    expect admin().post("/accounts/1/token", "").status() == 201
+    expect issued.get("/satellites").status() == 401
+  })
+}
+
 test "an admin whose token is replaced can't get another by a request that they'd already begun" {
   with_server(() => {
     mal = add_person("mal", :admin)
