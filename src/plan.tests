@@ -163,6 +163,45 @@ test "room that takes a chain of moves counts too" {
   expect answers(plan) == ["to 2", "to 3", "2 part, 3 part, 4 part"]
 }
 
+// ## Beyond the limit of the exact search
+
+// The school is the 17th site, and only just fits. L, S, C and X have the ids 2 to 5.
+fn plan_with_tight_school(found: Survey?, later: [Dish] = []) -> Plan {
+  ahead = List.filled_by(12, id => dish(id, 5000, :high, level([:l, :c, :x])))
+    + [dish(12, 1000, :high, level([:s, :c]))]
+    + List.filled_by(3, at => dish(13 + at, 7000, :high, level([:l, :c, :x])))
+  alternatives = in_the_north([(:l, 27_000), (:s, 2000), (:c, 25_000), (:x, 30_000)])
+  make(ahead + [dish(16, 2000, :high, found)] + later, alternatives, failed_id, 5)
+}
+
+test "a school that's told a mast will do is assigned once it's built, whatever sites follow" {
+  sizes: List<NeededKbps> = [100, 1000, 2000]
+  later = List.filled_by(each(0, 30), at => dish(17 + at, sizes[at % 3], :normal, level([
+    :l,
+    :s,
+    :c,
+    :x,
+  ])))
+
+  before = plan_with_tight_school(level([:l, :s], 27), later)
+  expect before.sites[..16].all(entry => entry.outcome is :assigned(_))
+  expect answers(before)[16]
+    == "3 mast, 2 mast+capacity, 4 part+mast+capacity, 5 part+mast+capacity"
+  expect before.sites[16].outcome is :unassigned(reason) and reason.prospects[0].short_by == some(2)
+
+  after = plan_with_tight_school(level([:l, :s], 25), later)
+  expect after.sites[..16].all(entry => entry.outcome is :assigned(_))
+  expect answers(after)[16] == "to 3"
+}
+
+test "a school that's told a visit will do is assigned after it, whatever other bands are found" {
+  expect answers(plan_with_tight_school(none))[16]
+    == "3 visit, 2 visit+capacity, 4 visit+capacity, 5 visit+capacity"
+
+  found = each(level([:s]), level([:l, :s]), level([:l, :s, :c, :x]))
+  expect answers(plan_with_tight_school(found))[16] == "to 3"
+}
+
 // ## Against models of the rule for capacity
 
 // These islands' satellites each have a band of their own, and their horizons are level.
