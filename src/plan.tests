@@ -202,6 +202,16 @@ test "a school that's told a visit will do is assigned after it, whatever other 
   expect answers(plan_with_tight_school(found))[16] == "to 3"
 }
 
+test "moves that are made for a store don't change a hospital's prospects" {
+  sizes: List<NeededKbps> = [39, 24, 21, 35, 25, 21, 40, 37, 30, 40, 21, 17, 11, 28, 42]
+  clinics = List.filled_by(sizes.size, id => dish(id, sizes[id], :critical, level(offered_bands)))
+  hospital = dish(15, 15, :critical, level([:c]))
+  store = dish(16, 15, :normal, level([:l]))
+  alternatives = in_the_north([(:ku, 75), (:ka, 94), (:x, 79), (:s, 133), (:l, 65)])
+  expect answers(make(clinics + [hospital, store], alternatives, failed_id, 5))[15]
+    == answers(make(clinics + [hospital], alternatives, failed_id, 5))[15]
+}
+
 // ## Against models of the rule for capacity
 
 // These islands' satellites each have a band of their own, and their horizons are level.
