@@ -163,7 +163,7 @@ pub fn make(dishes: [Dish], satellites: [Satellite], failed_id: Int, margin: Ele
 }
 
 // If two islands' queues begin with the same `count` sites, the same ones of those are assigned,
-// whatever sites come after them.
+// and the rest have the same needs and prospects, whatever sites come after them.
 pub proof fn later_sites_dont_count(
   dishes: [Dish],
   others: [Dish],
@@ -183,10 +183,38 @@ pub proof fn later_sites_dont_count(
 
   require begin_alike(queue, other_queue, count)
 
-  claim assign_alike(one, other, count)
+  claim assign_alike(one, other, count) and advise_alike(one, other, count)
 
   alternatives = alternatives_to(failed_id, satellites, margin)
   settled_alike(one, queue, other, other_queue, alternatives, margin, count)
+}
+
+// A prospect that doesn't list capacity is a promise. With any survey by which its satellite works,
+// and the same sites ahead of it, the site is assigned.
+pub proof fn listed_work_is_enough(
+  dishes: [Dish],
+  after_work: [Dish],
+  satellites: [Satellite],
+  failed_id: Int,
+  margin: Elevation,
+  turn: Size,
+  satellite: Satellite,
+) {
+  require has_distinct_ids(satellites) and satellites.has(satellite)
+  require make(dishes, satellites, failed_id, margin) returns _
+  require make(after_work, satellites, failed_id, margin) returns _
+
+  spec before = make(dishes, satellites, failed_id, margin).sites
+  spec after = make(after_work, satellites, failed_id, margin).sites
+  spec queue = affected_by_priority(dishes, failed_id)
+  spec queue_after = affected_by_priority(after_work, failed_id)
+
+  require differ_first_by_survey(queue, queue_after, turn)
+  require turn < before.size and promises(before[turn].outcome, satellite.id)
+  require matching.is_workable(queue_after[turn].survey, satellite, margin)
+
+  claim turn < after.size and after[turn].site == before[turn].site
+  claim after[turn].outcome is :assigned(_)
 }
 
 // Within a priority, the older site goes first.

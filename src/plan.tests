@@ -379,3 +379,45 @@ test "later sites make no difference to the prospects of the first 10 on 4 alter
   expect alone.outcome is :unassigned(reason) and reason.needs == [:part]
   expect make(first + later, alternatives, failed_id, 5).sites[9] == alone
 }
+
+// ## Islands that only just fit
+
+// These are beyond the limit of the exact search. The satellites have just the room for all sites,
+// but hills are in the way, and one site in five has no survey. A dish's id is its turn.
+fn draw_tight_island(edit rng: random.Rng) -> (List<Dish>, List<Satellite>) {
+  var spare = List.filled(6 + rng.below(7), 0)
+  dishes = List.filled_by(30 + rng.below(30), id => {
+    kbps = 10 + rng.below(40)
+    if rng.below(5) == 0 { return dish(id, kbps, found: none) }
+    spare[rng.below(spare.size)] += kbps
+    dish(id, kbps, found: draw_hills(edit rng, spare.size))
+  })
+
+  (dishes, around_the_sky(spare.map(kbps => Kbps(kbps))))
+}
+
+test "a site that does the work of a prospect with no capacity is assigned, whatever else it sees" {
+  set_time_limit(120s)
+  var rng = random.new(each(0..40))
+  (dishes, alternatives) = draw_tight_island(edit rng)
+  for turn, entry in make(dishes, alternatives, failed_id, 5).sites {
+    :unassigned(reason) = entry.outcome else continue
+    for prospect in reason.prospects.filter(prospect => not prospect.needs.has(:capacity)) {
+      var found = draw_hills(edit rng, alternatives.size)
+      found.horizon[prospect.satellite_id - 2].elevation = 0
+      after_work = dishes[..turn] + [Dish { ..dishes[turn], survey: found }] + dishes[turn + 1..]
+      expect are_assigned(after_work, alternatives)[turn]
+    }
+  }
+}
+
+test "later sites make no difference to any site's prospects" {
+  set_time_limit(120s)
+  var rng = random.new(each(0..40))
+  (dishes, alternatives) = draw_tight_island(edit rng)
+  for turn, entry in make(dishes, alternatives, failed_id, 5).sites {
+    if entry.outcome is :unassigned(_) {
+      expect make(dishes[..turn + 1], alternatives, failed_id, 5).sites[turn] == entry
+    }
+  }
+}

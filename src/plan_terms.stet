@@ -190,6 +190,25 @@ spec fn assign_alike(a: [Entry], b: [Entry], count: Size) -> Bool {
   }
 }
 
+spec fn advise_alike(a: [Entry], b: [Entry], count: Size) -> Bool {
+  count <= a.size and count <= b.size and every turn in 0..count {
+    if a[turn].outcome is :unassigned(reason) {
+      b[turn].outcome is :unassigned(other) and other == reason
+    }
+  }
+}
+
+// The queues are the same up to this turn's site, which may have another survey.
+spec fn differ_first_by_survey(a: [Dish], b: [Dish], turn: Size) -> Bool {
+  turn < a.size and turn < b.size and begin_alike(a, b, turn) and a[turn].site == b[turn].site
+}
+
+spec fn promises(outcome: Outcome, satellite_id: Int) -> Bool {
+  outcome is :unassigned(reason) and any prospect in reason.prospects {
+    prospect.satellite_id == satellite_id and not prospect.needs.has(:capacity)
+  }
+}
+
 spec fn is_right(
   outcome: Outcome,
   dish: Dish,
