@@ -1,17 +1,17 @@
 # Notes
 
 ## Open questions for the owner
-- **Must a site be assigned once its listed work is done?** Beyond the search's limit it may not be. A site can be told that a mast alone will do, build it, and then be told to buy capacity. The room is real (rule 8), but prospects and assignments come from different searches, and the one for prospects also gains from moves that were made for later sites. On made-up islands this hit no prospect at 30 sites, about 1 in 1,000 at 80 sites on 4 alternatives, and 1 in 80 at 200 on 12. One search for both would end it, and would leave later sites no say in a prospect. But it would change some assignments, and list `capacity` for some tight fits that are found today.
+None.
 
 ## Rules that must always hold
 1. No dish is sent to a satellite that doesn't clear its recorded horizon by the required margin, even where the obstruction spans north.
 2. No dish is sent to the satellite that failed, or to a band that the dish or the satellite lacks.
 3. No satellite is assigned more bandwidth than it has spare.
 4. Every affected site appears in the plan exactly once, with either an assignment or a reason.
-5. No site is turned away from a satellite because a site of lower priority took the room. Whether a site is assigned never depends on the sites after it.
+5. No site is turned away from a satellite because a site of lower priority took the room. The sites after a site have no say in whether it's assigned, or in its prospects.
 6. A site is only told that it needs a visit, a part or a mast if it does.
 7. Within the limit that README.md gives, no site is told to buy capacity on a satellite when work at the site would be enough to use it. That's about each prospect, and not about which comes first.
-8. When a prospect doesn't list capacity, the site and every assigned site ahead of it can really fit.
+8. When a prospect doesn't list capacity, the site and every assigned site ahead of it can really fit. At any size that's a promise: once the site has a survey by which that satellite works, and nothing else has changed, the plan at the same margin assigns it, to that satellite or another. That covers a visit too, and a survey by which other satellites also work.
 9. Only engineers change satellites, priorities and bandwidths, only admins see or close accounts, and strangers see nothing.
 10. Once a token has been replaced, it changes nothing, even by a request that had already begun.
 11. Once an account is closed, its token sees nothing by a new request, and changes nothing, even by a request that had already begun.
@@ -34,9 +34,10 @@
 - Within a priority, the site that was entered first goes first.
 - A site may be put on a different satellite to make room for a later one, but never loses its place to it.
 - A site that's turned away stays turned away. If moves for a later site would show that it could have fitted after all, which only happens beyond the search's limit, those moves aren't made.
+- Moves are still made if they only show room on a satellite that an earlier site can't use yet. Its prospect then keeps `capacity`, though the plan's figures show the room.
 - A site's easiest prospect has the fewest needs. Among those, capacity comes before a visit, then a part, then a mast, and a smaller shortfall before a larger one. A tie goes to the satellite that was entered first.
 - So work for one satellite doesn't come before capacity on another. Sites that are judged alone compete for the same room, and where it's short, most such jobs would leave their site dark.
-- Each site's needs are judged alone, at its turn. Two sites may both be told that a part would do, when there's only room for one.
+- Each site's needs are judged alone, at its turn. Two sites may both be told that a part would do, when there's only room for one. So rule 8 doesn't cover work that's also done at sites ahead.
 - A plan isn't saved. It's made from the data as it stands, and the same data gives the same plan.
 - Two plans are made at once. Another waits up to 30 seconds, and then gets 503.
 - `GET /healthz` only says that the server is running. It answers 200 while the database is down, when other routes answer 503.

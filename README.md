@@ -47,7 +47,8 @@ Each takes a bearer token, apart from `GET /healthz`. An engineer may do all tha
 - A horizon is a list of arcs, each running clockwise from `from` to `to`. Record open sky too, with an elevation of 0, since a direction that's left out takes a visit.
 - An unassigned site has `prospects`, which say what it would need for each alternative, easiest first. Its own `needs` are the first one's.
 - A prospect lists `capacity` if the site wouldn't fit on that satellite beside the assigned sites ahead of it, even with those moved among the satellites that work for them. Later sites don't count.
-- The search for room is exact if all sites need the same bandwidth, and for a plan's first 10 sites on up to 4 alternatives. Beyond that limit it may miss a tight fit, or one that takes hundreds of moves. It then lists `capacity` or turns a site away, even one that has done the work that its prospect listed. It never leaves `capacity` out when there's no fit.
+- A prospect that doesn't list `capacity` is a promise. Do its work and change nothing else, and the next plan assigns the site.
+- The search for room is exact if all sites need the same bandwidth, and for a plan's first 10 sites on up to 4 alternatives. Beyond that limit it may miss a tight fit, or one that takes hundreds of moves. It then lists `capacity` or turns a site away, but never breaks a promise.
 
 ## What's proved, and what's tested
 
@@ -56,11 +57,12 @@ Proved of the planner, for any sites, surveys, satellites and margin that it's g
 - No satellite is assigned more than its spare capacity, and the totals that are shown are true.
 - Every affected site appears exactly once, with an assignment or at least one need.
 - Sites are in order of priority, and then of id. One is only left unassigned if no satellite that works for it has room beside the sites ahead of it, where the plan puts them.
-- Adding, changing or removing the sites after a site in that order never changes whether it's assigned. It may change which satellite it gets, and beyond the search's limit, whether a prospect lists capacity.
+- Adding, changing or removing the sites after a site in that order never changes whether it's assigned, or its needs and prospects if it isn't. It may change which satellite it gets.
 - An unassigned site has exactly one prospect for each alternative, and no others. They're in the order that NOTES.md gives, and the site's `needs` are the first one's. No other prospect takes just a part of those needs, or the same needs with a lower mast.
 - A prospect lists a visit, a part or a mast exactly when the site needs that for the satellite. It has `short_by` just when it lists a mast, and that's exactly how far the horizon has to drop.
 - If a prospect doesn't list capacity, there's a way to fit the site on that satellite, and every assigned site ahead of it on one that works for it.
-- If a prospect lists capacity, the satellite has no room beside the sites ahead, where the plan puts them. That moving them wouldn't help is only tested.
+- If a prospect doesn't list capacity, the site is assigned once it has any survey by which that satellite works, given the same satellites, margin and sites ahead of it.
+- If a prospect of the plan's last site lists capacity, the satellite has no room beside the sites ahead, where the plan puts them. Since later sites have no say, that's so for any site, in a plan without the sites after it. That moving the sites ahead wouldn't help is only tested.
 - Each list of work has exactly the sites with that need, once each and in the plan's order, with the first prospect's satellite and `short_by`. So a visit, a part or a mast that's listed is really needed for that satellite, and `short_by` is exact there too.
 
 Those proofs start from the rows once they're loaded, and stop before the JSON. They're about a plan that's returned, and don't rule out a panic or a timeout, which fails the request.

@@ -8,22 +8,54 @@ pub data Budget { demands: [Demand], spare_kbps: [Int] }
     demand.kbps > 0 and every choice in demand.choices { 0 <= choice < spare_kbps.size }
   }
 
-// Each site's turn settles for good whether it's served, and sees none of the sites after it.
-pub fn Budget.allocate(self) -> List<Int?> {
-  claim result.size == @demands.size and @is_layout(result, result.size)
-  claim every site in 0..result.size { @is_served_if_it_can_be(result, site) }
-  claim every site, place in result { (place is not none) == @is_served_at_its_turn(site) }
+// For a site with no place, `fits` says whether it would have been given one on each satellite, had
+// that been among its choices. For the others it's empty.
+pub data Allocation { places: List<Int?>, fits: List<List<Bool>> }
 
-  var places = List<Int?>()
-  for site in 0..@demands.size {
-    invariant places.size == site and @is_fair(places)
-    invariant places == @after_turns(site)
-
-    proof first_is_as_fair(self, site + 1, places)
-    places = @first(site + 1).take_turn(places)
+// Each site's turn settles for good whether it's served, and if it isn't, where it would fit. It
+// sees none of the sites after it.
+pub fn Budget.allocate(self) -> Allocation {
+  claim result.places.size == @demands.size and result.fits.size == @demands.size
+  claim @is_layout(result.places, @demands.size)
+  claim every site in 0..@demands.size { @is_served_if_it_can_be(result.places, site) }
+  claim every site, place in result.places { (place is not none) == @is_served_at_its_turn(site) }
+  claim every site, fits in result.fits {
+    if result.places[site] is none { @are_sound(fits, result.places, site) }
   }
 
-  places
+  claim every site, fits in result.fits {
+    if result.places[site] is none { fits == @fits_at_its_turn(site) }
+  }
+
+  var places = List<Int?>(), fits = List<List<Bool>>()
+  for site in 0..@demands.size {
+    invariant places.size == site and fits.size == site and @is_fair(places)
+    invariant places == @after_turns(site)
+    invariant every earlier, found in fits {
+      if places[earlier] is none { @are_sound(found, places, earlier) }
+    }
+
+    invariant every earlier, found in fits {
+      if places[earlier] is none { found == @fits_at_its_turn(earlier) }
+    }
+
+    proof first_is_as_fair(self, site + 1, places)
+    (after, its_fits) = @first(site + 1).take_turn(places)
+    prove every earlier, found in fits {
+      if places[earlier] is none { @are_sound(found, after, earlier) }
+    } by {
+      stays_sound(self, @demands.size, found, places, after, earlier)
+    }
+
+    prove if after[site] is none { @are_sound(its_fits, after, site) } by {
+      stays_sound(self, site + 1, its_fits, after, after, site)
+    }
+
+    places = after
+    fits.push(its_fits)
+  }
+
+  Allocation { places, fits }
 }
 
 fn Budget.first(self, count: Int) -> Budget {
@@ -32,23 +64,70 @@ fn Budget.first(self, count: Int) -> Budget {
   Budget { ..self, demands: @demands[..count] }
 }
 
-// Adds the last site to `places`, which has those ahead of it. If its proposal is refused, it still
-// gets any room that takes no moves.
-fn Budget.take_turn(self, places: [Int?]) -> List<Int?> {
+// Adds the last site to `places`, which has those ahead of it, and also returns its `fits`. Those
+// come from the last search that could have placed it, which doesn't know its choices. So whatever
+// work is done at the site, that search finds the same room again.
+fn Budget.take_turn(self, places: [Int?]) -> (List<Int?>, List<Bool>) {
   proved require places.size + 1 == @demands.size and @is_fair(places)
 
-  claim result.size == @demands.size and @is_fair(result)
-  claim every site, place in places { (result[site] is none) == (place is none) }
+  claim result.0.size == @demands.size and @is_fair(result.0)
+  claim every site, place in places { (result.0[site] is none) == (place is none) }
+  claim if result.0[places.size] is none {
+    @are_sound(result.1, result.0, places.size)
+      and result.1 == @first(places.size).fits_beside(places, @demands[places.size].kbps)
+  }
 
   site = places.size
   if packing.propose(@demands, @spare_kbps, places) is some(proposal)
-      and proposal.size == site + 1
-      and @may_replace(proposal, places + [proposal[site]], site + 1)
+      and proposal.get(site) is some(some(choice))
+      and @may_replace(proposal, places + [some(choice)])
       and @passes_over_none(proposal) {
-    return proposal
+    return (proposal, [])
   }
 
-  places + [@demands[site].choices.first_where(choice => @has_room(places, site, choice))]
+  ways = @first(site).ways_in(places, @demands[site].kbps)
+  for choice in @demands[site].choices {
+    if ways[choice] is some(way) {
+      proof adds_fairly(self, way, choice)
+      return (way + [some(choice)], [])
+    }
+  }
+
+  proof adds_fairly(self, places, none)
+  prove every satellite, way in ways {
+    @is_sound(way is not none, places + [none], site, satellite)
+  } by {
+    loads_alike(self, site, places, places + [none], satellite)
+    if way is some(moved) { way_is_sound(self, moved, places + [none], satellite) }
+  }
+
+  (places + [none], ways.map(way => way is not none))
+}
+
+// For each satellite, places for these sites that leave `kbps` of room on it, if any are found.
+fn Budget.ways_in(self, places: [Int?], kbps: Int) -> List<List<Int?>?> {
+  proved require places.size == @demands.size and @is_fair(places)
+
+  claim result.size == @spare_kbps.size
+  claim every satellite, way in result {
+    if way is some(moved) {
+      moved.size == places.size
+        and @rearranges(moved, places, places.size)
+        and @is_fair(moved)
+        and @kbps_at(moved, places.size, satellite) + kbps <= @spare_kbps[satellite]
+    } else {
+      @kbps_at(places, places.size, satellite) + kbps > @spare_kbps[satellite]
+    }
+  }
+
+  proposals = packing.make_ways(@demands, @spare_kbps, places, kbps)
+  List.filled_by(@spare_kbps.size, satellite => {
+    if @has_room(places, satellite, kbps) { return copy places }
+    moved = try proposals[satellite]
+    is_way =
+      @may_replace(moved, places) and @passes_over_none(moved) and @has_room(moved, satellite, kbps)
+    if is_way { moved } else { none }
+  })
 }
 
 // Moves could open up room for a site that was turned away when its own search missed a tight fit.
@@ -75,80 +154,18 @@ fn Budget.passes_over_none(self, places: [Int?]) -> Bool {
   true
 }
 
-// For each site that has no place, whether it would fit on each satellite beside the placed sites
-// ahead of it, if need be with those moved. `places` is what `allocate` returned.
-pub fn Budget.would_fit(self, places: [Int?]) -> List<List<Bool>> {
-  proved require @is_layout(places, @demands.size)
+// The same sites are placed, each on one of its choices, and they fit.
+fn Budget.may_replace(self, proposal: [Int?], layout: [Int?]) -> Bool {
+  proved require layout.size == @demands.size
 
-  claim result.size == @demands.size
-  claim every site, fits in result {
-    if places[site] is none { @are_sound(fits, places, site) }
+  claim if result {
+    proposal.size == layout.size and @rearranges(proposal, layout, layout.size)
   }
 
-  // Each satellite keeps the layout that last made way on it. Going from the last site to the first
-  // only takes sites away, so that layout stays valid, and its moves needn't be found again.
-  var layouts = List.filled(@spare_kbps.size, copy places)
-  var fits = List.filled(@demands.size, List<Bool>())
-  for site in reverse 0..@demands.size {
-    invariant every layout in layouts { @rearranges(layout, places, site) }
-
-    if places[site] is none { fits[site] = @fits_of(site, places, edit layouts) }
-  }
-
-  fits
-}
-
-fn Budget.fits_of(self, site: Int, places: [Int?], edit layouts: List<List<Int?>>) -> List<Bool> {
-  proved require 0 <= site < @demands.size and @is_layout(places, site)
-  proved require every layout in layouts { @rearranges(layout, places, site) }
-
-  claim layouts.size == old layouts.size
-  claim every layout in layouts { @rearranges(layout, places, site) }
-  claim @are_sound(result, places, site)
-
-  var fits = List<Bool>(), is_dead_end = List.filled(@spare_kbps.size, false)
-  for satellite in 0..@spare_kbps.size {
-    invariant layouts.size == old layouts.size and fits.size == satellite
-    invariant every layout in layouts { @rearranges(layout, places, site) }
-
-    // Room on the site's own choices was sought before it was turned away. If that search missed
-    // a tight fit, finding it now would leave the site with no place and no need either.
-    fits.push(
-      not @demands[site].choices.has(satellite)
-        and (@has_room(places, site, satellite)
-          or @make_way(edit layouts[satellite], site, satellite, edit is_dead_end))
-    )
-  }
-
-  fits
-}
-
-fn Budget.make_way(
-  self,
-  edit layout: List<Int?>,
-  site: Int,
-  satellite: Int,
-  edit is_dead_end: List<Bool>,
-) -> Bool {
-  if @has_room(layout, site, satellite) { return true }
-  up_to_site = @demands[..site + 1]
-  proposal =
-    packing.make_way(up_to_site, @spare_kbps, layout, satellite, edit is_dead_end) else return false
-
-  if @may_replace(proposal, layout, site) { layout = proposal }
-  @has_room(layout, site, satellite)
-}
-
-// Of the first `count` sites, the same ones are placed, each on one of its choices, and they fit.
-fn Budget.may_replace(self, proposal: [Int?], layout: [Int?], count: Int) -> Bool {
-  proved require 0 <= count <= layout.size and count <= @demands.size
-
-  claim if result { @rearranges(proposal, layout, count) }
-
-  if proposal.size < count { return false }
+  if proposal.size != layout.size { return false }
 
   var room = copy @spare_kbps
-  for site in 0..count {
+  for site in 0..layout.size {
     invariant room.size == @spare_kbps.size
       and every at, kbps in room { kbps == @spare_kbps[at] - @kbps_at(proposal, site, at) }
 
@@ -161,16 +178,16 @@ fn Budget.may_replace(self, proposal: [Int?], layout: [Int?], count: Int) -> Boo
   room.all(kbps => kbps >= 0)
 }
 
-fn Budget.has_room(self, places: [Int?], site: Int, satellite: Int) -> Bool {
-  @load(places, site, satellite) + @demands[site].kbps <= @spare_kbps[satellite]
+fn Budget.has_room(self, places: [Int?], satellite: Int, kbps: Int) -> Bool {
+  @load(places, satellite) + kbps <= @spare_kbps[satellite]
 }
 
-// The bandwidth that the first `count` sites take on a satellite.
-pub fn Budget.load(self, places: [Int?], count: Int, satellite: Int) -> Int {
-  claim result == @kbps_at(places, count, satellite)
+// The bandwidth that the sites take on a satellite.
+pub fn Budget.load(self, places: [Int?], satellite: Int) -> Int {
+  claim result == @kbps_at(places, places.size, satellite)
 
   var total = 0
-  for site in 0..count {
+  for site in 0..places.size {
     if places[site] == some(satellite) { total += @demands[site].kbps }
   }
 
@@ -236,14 +253,31 @@ spec fn Budget.after_turns(self, count: Int) -> [Int?] {
   before = @after_turns(count - 1)
   if before.size + 1 != count or not @first(count).is_fair(before) { return [] }
   if not (@first(count).take_turn(before) returns _) { return [] }
-  @first(count).take_turn(before)
+  @first(count).take_turn(before).0
 }
 
-// A fit is real, and none is missed that takes no moves. A site's own choices are left to
-// `allocate`.
+pub spec fn Budget.fits_at_its_turn(self, site: Int) -> [Bool] {
+  opaque
+
+  if site < 0 or site >= @demands.size { return [] }
+  @first(site).fits_beside(@after_turns(site), @demands[site].kbps)
+}
+
+// On which satellites the search finds `kbps` of room beside these sites.
+spec fn Budget.fits_beside(self, places: [Int?], kbps: Int) -> [Bool] {
+  if places.size != @demands.size or not @is_fair(places) { return [] }
+  if not (@ways_in(places, kbps) returns _) { return [] }
+  @ways_in(places, kbps).map(way => way is not none)
+}
+
+// A fit is real, and isn't on one of the site's own choices, or it would have been placed. For the
+// last site, none is missed that takes no moves. For others, a later turn's moves may show one.
 pub spec fn Budget.is_sound(self, fits: Bool, places: [Int?], site: Int, satellite: Int) -> Bool {
-  if @demands.get(site) is some(demand) and demand.choices.has(satellite) { return not fits }
-  if not fits { return not @leaves_room(places, site, satellite) }
+  if not fits {
+    return site + 1 < places.size or not @leaves_room(places, site, satellite)
+  }
+
+  if @demands.get(site) is some(demand) and demand.choices.has(satellite) { return false }
   any moved: List<Int?> {
     @rearranges(moved, places, site) and @leaves_room(moved, site, satellite)
   }
@@ -262,6 +296,85 @@ proof fn first_is_as_fair(budget: Budget, size: Int, places: [Int?]) {
   claim budget.first(size).is_fair(places) == budget.is_fair(places)
 }
 
+proof fn loads_alike(budget: Budget, count: Int, places: [Int?], longer: [Int?], satellite: Int) {
+  require 0 <= count <= places.size <= longer.size and places.size <= budget.demands.size
+  require longer[..places.size] == places
+
+  claim budget.first(places.size).kbps_at(places, count, satellite)
+    == budget.kbps_at(longer, count, satellite)
+}
+
+// The last site may take room that's left for it, or go without if there's none.
+proof fn adds_fairly(budget: Budget, places: [Int?], place: Int?) {
+  require places.size + 1 == budget.demands.size and budget.first(places.size).is_fair(places)
+
+  spec ahead = budget.first(places.size)
+  spec demand = budget.demands[places.size]
+
+  require if place is some(at) {
+    demand.choices.has(at)
+      and ahead.kbps_at(places, places.size, at) + demand.kbps <= budget.spare_kbps[at]
+  } else {
+    every at in demand.choices {
+      ahead.kbps_at(places, places.size, at) + demand.kbps > budget.spare_kbps[at]
+    }
+  }
+
+  claim budget.is_fair(places + [place])
+
+  prove every count in 0..=places.size {
+    every at in 0..budget.spare_kbps.size {
+      ahead.kbps_at(places, count, at) == budget.kbps_at(places + [place], count, at)
+    }
+  } by {
+    loads_alike(budget, count, places, places + [place], at)
+  }
+}
+
+proof fn way_is_sound(budget: Budget, moved: [Int?], places: [Int?], satellite: Int) {
+  require moved.size + 1 == budget.demands.size and 0 <= satellite < budget.spare_kbps.size
+
+  spec site = moved.size
+
+  require budget.first(site).rearranges(moved, places, site)
+  require budget.first(site).kbps_at(moved, site, satellite) + budget.demands[site].kbps
+    <= budget.spare_kbps[satellite]
+  require not budget.demands[site].choices.has(satellite)
+
+  claim budget.is_sound(true, places, site, satellite)
+
+  prove every at in 0..budget.spare_kbps.size {
+    budget.first(site).kbps_at(moved, site, at) == budget.kbps_at(moved, site, at)
+  } by {
+    loads_alike(budget, site, moved, moved, at)
+  }
+
+  prove budget.rearranges(moved, places, site) and budget.leaves_room(moved, site, satellite)
+}
+
+// Later turns add sites and move them, but spoil no fit.
+proof fn stays_sound(
+  budget: Budget,
+  size: Int,
+  fits: [Bool],
+  places: [Int?],
+  later: [Int?],
+  site: Int,
+) {
+  require 0 <= site < places.size <= size <= budget.demands.size
+  require budget.first(size).are_sound(fits, places, site)
+  require later == places or later.size > places.size
+  require every at, place in places { (later[at] is none) == (place is none) }
+
+  claim budget.are_sound(fits, later, site)
+
+  prove every moved: List<Int?> {
+    every at in 0..budget.spare_kbps.size {
+      budget.first(size).kbps_at(moved, site, at) == budget.kbps_at(moved, site, at)
+    }
+  }
+}
+
 // Whether a site is served doesn't depend on the sites after it.
 pub proof fn turns_agree(a: Budget, b: Budget, count: Int) {
   require 0 < count <= a.demands.size and count <= b.demands.size
@@ -271,4 +384,15 @@ pub proof fn turns_agree(a: Budget, b: Budget, count: Int) {
   claim a.is_served_at_its_turn(count - 1) == b.is_served_at_its_turn(count - 1)
 
   if count > 1 { turns_agree(a, b, count - 1) }
+}
+
+// Where a site would fit depends neither on the sites after it, nor on its own choices.
+pub proof fn fits_agree(a: Budget, b: Budget, site: Int) {
+  require 0 <= site < a.demands.size and site < b.demands.size
+  require a.demands[..site] == b.demands[..site] and a.spare_kbps == b.spare_kbps
+  require a.demands[site].kbps == b.demands[site].kbps
+
+  claim a.fits_at_its_turn(site) == b.fits_at_its_turn(site)
+
+  if site > 0 { turns_agree(a, b, site) }
 }

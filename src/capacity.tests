@@ -7,10 +7,10 @@ test "a proposal is refused if it drops, adds or misplaces a site, or overloads 
   }
 
   layout: List<Int?> = [0, 1, none]
-  expect budget.may_replace([2, 0, none], layout, 3)
+  expect budget.may_replace([2, 0, none], layout)
 
   wrong: List<List<Int?>> = [[2], [2, none, none], [0, 1, 2], [0, 3, none], [2, 2, none]]
-  for proposal in wrong { expect not budget.may_replace(proposal, layout, 3) }
+  for proposal in wrong { expect not budget.may_replace(proposal, layout) }
 }
 
 test "a proposal is refused if a site that was turned away would have room at its turn" {
@@ -30,11 +30,11 @@ test "a site of the common size is said to fit just where it would be placed aft
     })
 
     budget = Budget { demands, spare_kbps: List.filled_by(12, _ => 5 + rng.below(30)) }
-    places = budget.allocate()
+    allocation = budget.allocate()
 
     var ahead = List<Demand>()
-    for site, fits in budget.would_fit(places) {
-      if places[site] is not none {
+    for site, fits in allocation.fits {
+      if allocation.places[site] is not none {
         ahead.push(demands[site])
         continue
       }
@@ -45,7 +45,7 @@ test "a site of the common size is said to fit just where it would be placed aft
           demands: ahead + [Demand { kbps: 10, choices: [satellite] }],
         }
 
-        after_work.allocate().all(place => place is not none)
+        after_work.allocate().places.all(place => place is not none)
       })
     }
   }

@@ -7,7 +7,7 @@ pub data Demand { kbps: Int, choices: List<Int> }
 
 // Fitting sites of mixed sizes can take exponential time, so a search gets only a share of this
 // many steps. That's enough to try every way for 10 sites on 4 satellites, both in `propose` and in
-// `make_way`. It isn't a time limit, so that the same network always gets the same plan.
+// `make_ways`. It isn't a time limit, so that the same network always gets the same plan.
 const repack_steps = 20_000_000
 
 // `sites` counts the one to be placed and those ahead of it. Later ones mustn't cost it any steps.
@@ -24,9 +24,7 @@ const unload_steps = 2_000_000
 pub fn propose(demands: [Demand], spare_kbps: [Int], places: [Int?]) -> List<Int?>? {
   site = places.size
   demand = demands[site]
-  var layout = Layout.empty(demands, spare_kbps)
-  for ahead, place in places { layout.put(ahead, place) }
-
+  var layout = Layout.of(demands, spare_kbps, places)
   var search = Search { is_tried: List.filled(spare_kbps.size, false) }
   if search.make_room(edit layout, site) { return layout.places }
   if demand.choices.is_empty() or demand.kbps > layout.room.sum() { return none }
@@ -39,44 +37,49 @@ pub fn propose(demands: [Demand], spare_kbps: [Int], places: [Int?]) -> List<Int
   if layout.places[site] is none { none } else { layout.places }
 }
 
-// Proposes other places for the sites ahead of the last of `demands`, when `places` leaves it too
-// little room on `satellite`, which needn't be one of its choices. It returns none if it moves no
-// site. Moves that don't free enough are still proposed, so that another site's search needn't find
-// them again.
-//
-// One site's calls share `is_dead_end`, so that they don't each search the same full satellites.
-// Where all sites need the same bandwidth, that loses nothing, whatever places they start from.
-pub fn make_way(
+// For each satellite on which `places` leaves less than `kbps` of room, proposes other places for
+// the same sites that leave enough, if it finds any.
+pub fn make_ways(
   demands: [Demand],
   spare_kbps: [Int],
   places: [Int?],
-  satellite: Int,
-  edit is_dead_end: List<Bool>,
-) -> List<Int?>? {
-  site = demands.size - 1
-  kbps = demands[site].kbps
-  if kbps > spare_kbps[satellite] { return none }
+  kbps: Int,
+) -> List<List<Int?>?> {
+  start = Layout.of(demands, spare_kbps, places)
+  var ways = List<List<Int?>?>.filled(spare_kbps.size, none)
+  if kbps > start.room.sum() { return ways }
 
-  var layout = Layout.empty(demands[..site], spare_kbps)
-  for ahead in 0..site { layout.put(ahead, places[ahead]) }
-  if kbps > layout.room.sum() { return none }
+  // The satellites share `is_dead_end`, so that they don't each search the same full ones. Where
+  // all sites need the same bandwidth, that loses nothing.
+  var is_dead_end = List.filled(spare_kbps.size, false), steps_left = unload_steps
+  for satellite, spare in spare_kbps {
+    if start.room[satellite] >= kbps or spare < kbps { continue }
 
-  layout.room[satellite] -= kbps
-  var steps_left = unload_steps
-  if not layout.unload(satellite, edit is_dead_end, edit steps_left) {
-    var left_to_others = copy spare_kbps
-    left_to_others[satellite] -= kbps
-    layout.repack([], left_to_others, steps_to_make_way(demands.size, spare_kbps.size))
+    // They share the steps too, but one long search doesn't leave the rest with none.
+    steps_left = max(steps_left, unload_steps / spare_kbps.size)
+    var layout = copy start
+    layout.room[satellite] -= kbps
+    if not layout.unload(satellite, edit is_dead_end, edit steps_left) {
+      var left_to_others = copy spare_kbps
+      left_to_others[satellite] -= kbps
+      layout.repack([], left_to_others, steps_to_make_way(demands.size + 1, spare_kbps.size))
+    }
+
+    if layout.room[satellite] >= 0 { ways[satellite] = layout.places }
   }
 
-  if layout.places == places[..site] { none } else { layout.places }
+  ways
 }
 
 // A satellite's room is negative while a search is trying to clear it.
 type Layout { demands: [Demand], places: List<Int?>, room: List<Int> }
 
-fn Layout.empty(demands: [Demand], spare_kbps: [Int]) -> Layout {
-  Layout { demands, places: demands.map(_ => none), room: copy spare_kbps }
+// The sites beyond the end of `places` have none.
+fn Layout.of(demands: [Demand], spare_kbps: [Int], places: [Int?]) -> Layout {
+  var layout = Layout { demands, places: demands.map(_ => none), room: copy spare_kbps }
+  for site, place in places { layout.put(site, place) }
+
+  layout
 }
 
 fn Layout.put(edit self, site: Int, place: Int?) {
@@ -198,7 +201,7 @@ fn Layout.repack(edit self, newcomers: [Int], spare_kbps: [Int], steps: Int) {
   // With the hardest sites first, a dead end shows early.
   sites.sort_by(site => (@demands[site].choices.size, -@demands[site].kbps))
 
-  var fresh = Layout.empty(@demands, spare_kbps), steps_left = steps
+  var fresh = Layout.of(@demands, spare_kbps, []), steps_left = steps
   if fresh.fit_all(sites, edit steps_left) {
     @places = fresh.places
     @room = fresh.room

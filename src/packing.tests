@@ -47,9 +47,9 @@ test "a search that can't succeed gives up, and later sites are still served" {
 
 // The last site wants satellite 0.
 fn way_for_last(demands: [Demand], spare_kbps: [Int], places: [Int]) -> List<Int>? {
-  var is_dead_end = List.filled(spare_kbps.size, false)
+  ahead = demands[..places.size]
   before = places.map(place => some(place))
-  after = try make_way(demands, spare_kbps, before, 0, edit is_dead_end)
+  after = try make_ways(ahead, spare_kbps, before, demands[places.size].kbps)[0]
   after.map(place => place else panic("no site is dropped"))
 }
 

@@ -2,7 +2,7 @@
 part plan_terms
 
 import json { Json }
-import ./capacity { Budget }
+import ./capacity { Allocation, Budget }
 import ./matching { Need, Prospect }
 import ./network { Band, Satellite, Site, Survey }
 import ./packing { Demand }
@@ -73,7 +73,8 @@ pub fn make(dishes: [Dish], satellites: [Satellite], failed_id: Int, margin: Ele
     }
   }
 
-  // Whether a site is assigned is settled at its turn. `later_sites_dont_count` says what follows.
+  // Whether a site is assigned, and its reason if it isn't, are settled at its turn. The two lemmas
+  // below say what follows.
   claim is_settled_in_turn(
     result.sites,
     affected_by_priority(dishes, failed_id),
@@ -100,7 +101,15 @@ pub fn make(dishes: [Dish], satellites: [Satellite], failed_id: Int, margin: Ele
   claim every turn, entry in result.sites {
     if entry.outcome is :unassigned(reason) {
       any dish in dishes {
-        dish.site == entry.site and is_true(reason, dish, result.sites[..turn], satellites, margin)
+        dish.site == entry.site
+          and is_true(
+            reason,
+            dish,
+            result.sites[..turn],
+            turn + 1 == result.sites.size,
+            satellites,
+            margin,
+          )
       }
     }
   }
@@ -134,14 +143,21 @@ pub fn make(dishes: [Dish], satellites: [Satellite], failed_id: Int, margin: Ele
     dishes.has(queue[turn]) and match entry.outcome {
       :assigned(assignment) => assignment.satellite_id != failed_id
         and is_sound(assignment, queue[turn], satellites, margin)
-      :unassigned(reason) => is_true(reason, queue[turn], sites[..turn], satellites, margin)
-        and has_nowhere(queue[turn], sites[..turn], satellites, failed_id, margin)
+      :unassigned(reason) => is_true(
+        reason,
+        queue[turn],
+        sites[..turn],
+        turn + 1 == sites.size,
+        satellites,
+        margin,
+      ) and has_nowhere(queue[turn], sites[..turn], satellites, failed_id, margin)
     }
   } by {
     holds_for_all_satellites(
       entry.outcome,
       queue[turn],
       sites[..turn],
+      turn + 1 == sites.size,
       alternatives,
       satellites,
       failed_id,
@@ -198,9 +214,9 @@ pub proof fn listed_work_is_enough(
   failed_id: Int,
   margin: Elevation,
   turn: Size,
-  satellite: Satellite,
+  satellite_id: Int,
 ) {
-  require has_distinct_ids(satellites) and satellites.has(satellite)
+  require has_distinct_ids(satellites)
   require make(dishes, satellites, failed_id, margin) returns _
   require make(after_work, satellites, failed_id, margin) returns _
 
@@ -210,11 +226,17 @@ pub proof fn listed_work_is_enough(
   spec queue_after = affected_by_priority(after_work, failed_id)
 
   require differ_first_by_survey(queue, queue_after, turn)
-  require turn < before.size and promises(before[turn].outcome, satellite.id)
-  require matching.is_workable(queue_after[turn].survey, satellite, margin)
+  require turn < before.size and promises(before[turn].outcome, satellite_id)
+  require every satellite in satellites {
+    satellite.id != satellite_id
+      or matching.is_workable(queue_after[turn].survey, satellite, margin)
+  }
 
   claim turn < after.size and after[turn].site == before[turn].site
   claim after[turn].outcome is :assigned(_)
+
+  alternatives = alternatives_to(failed_id, satellites, margin)
+  promise_is_kept(before, queue, after, queue_after, alternatives, margin, turn, satellite_id)
 }
 
 // Within a priority, the older site goes first.
@@ -269,7 +291,14 @@ fn allocate(
   claim result.0.size == queue.size
   claim every turn, entry in result.0 {
     entry.site == queue[turn].site
-      and is_right(entry.outcome, queue[turn], result.0[..turn], alternatives, margin)
+      and is_right(
+        entry.outcome,
+        queue[turn],
+        result.0[..turn],
+        turn + 1 == queue.size,
+        alternatives,
+        margin,
+      )
   }
 
   claim adds_up(result.1, result.0, alternatives)
@@ -281,8 +310,7 @@ fn allocate(
     spare_kbps: alternatives.map(satellite => satellite.spare_kbps),
   }
 
-  places = budget.allocate()
-  fits = budget.would_fit(places)
+  Allocation { places, fits } = budget.allocate()
 
   entries = List.filled_by(queue.size, turn => Entry {
     site: queue[turn].site,
@@ -291,7 +319,7 @@ fn allocate(
 
   usage = List.filled_by(alternatives.size, at => Usage {
     satellite: alternatives[at],
-    assigned_kbps: budget.load(places, places.size, at),
+    assigned_kbps: budget.load(places, at),
   })
 
   prove describes(budget, queue, alternatives, margin)
@@ -305,7 +333,14 @@ fn allocate(
   }
 
   prove every turn, entry in entries {
-    is_right(entry.outcome, queue[turn], entries[..turn], alternatives, margin)
+    is_right(
+      entry.outcome,
+      queue[turn],
+      entries[..turn],
+      turn + 1 == queue.size,
+      alternatives,
+      margin,
+    )
   } by {
     report_is_right(budget, entries, places, fits[turn], queue, alternatives, margin, turn)
   }

@@ -70,12 +70,13 @@ spec fn has_one_each(prospects: [Prospect], alternatives: [Satellite]) -> Bool {
 }
 
 // The reason isn't blank, and each prospect lists just the work that the dish needs for that
-// satellite, and how far it's short by. It doesn't list capacity if there's room with the sites
-// ahead where they are.
+// satellite, and how far it's short by. For the plan's last site, it doesn't list capacity if
+// there's room with the sites ahead where they are.
 spec fn is_true(
   reason: Reason,
   dish: Dish,
   ahead: [Entry],
+  is_last: Bool,
   satellites: [Satellite],
   margin: Elevation,
 ) -> Bool {
@@ -86,7 +87,9 @@ spec fn is_true(
     and every prospect in reason.prospects {
       any satellite in satellites {
         matching.is_true_prospect(prospect, dish.survey, satellite, margin)
-          and not (prospect.needs.has(:capacity) and has_room_for(satellite, dish, ahead))
+          and not (is_last
+            and prospect.needs.has(:capacity)
+            and has_room_for(satellite, dish, ahead))
       }
     }
 }
@@ -213,12 +216,13 @@ spec fn is_right(
   outcome: Outcome,
   dish: Dish,
   ahead: [Entry],
+  is_last: Bool,
   alternatives: [Satellite],
   margin: Elevation,
 ) -> Bool {
   match outcome {
     :assigned(assignment) => is_sound(assignment, dish, alternatives, margin)
-    :unassigned(reason) => is_true(reason, dish, ahead, alternatives, margin)
+    :unassigned(reason) => is_true(reason, dish, ahead, is_last, alternatives, margin)
       and has_one_each(reason.prospects, alternatives)
       and matching.is_easiest_first(reason.prospects)
       and every satellite in alternatives { not can_take(satellite, dish, ahead, margin) }
@@ -252,12 +256,13 @@ proof fn holds_for_all_satellites(
   outcome: Outcome,
   dish: Dish,
   ahead: [Entry],
+  is_last: Bool,
   alternatives: [Satellite],
   satellites: [Satellite],
   failed_id: Int,
   margin: Elevation,
 ) {
-  require is_right(outcome, dish, ahead, alternatives, margin)
+  require is_right(outcome, dish, ahead, is_last, alternatives, margin)
   require every satellite in alternatives {
     satellites.has(satellite) and satellite.id != failed_id
   }
@@ -269,7 +274,7 @@ proof fn holds_for_all_satellites(
   claim match outcome {
     :assigned(assignment) =>
       assignment.satellite_id != failed_id and is_sound(assignment, dish, satellites, margin)
-    :unassigned(reason) => is_true(reason, dish, ahead, satellites, margin)
+    :unassigned(reason) => is_true(reason, dish, ahead, is_last, satellites, margin)
       and has_nowhere(dish, ahead, satellites, failed_id, margin)
   }
 }
@@ -365,7 +370,14 @@ proof fn report_is_right(
   require places[turn] is not none or budget.are_sound(fits, places, turn)
   require reports(entries[turn].outcome, queue[turn], places[turn], fits, alternatives, margin)
 
-  claim is_right(entries[turn].outcome, queue[turn], entries[..turn], alternatives, margin)
+  claim is_right(
+    entries[turn].outcome,
+    queue[turn],
+    entries[..turn],
+    turn + 1 == entries.size,
+    alternatives,
+    margin,
+  )
 
   prove every at, satellite in alternatives {
     has_room_for(satellite, queue[turn], entries[..turn]) == budget.leaves_room(places, turn, at)
@@ -380,11 +392,42 @@ proof fn report_is_right(
   }
 }
 
-spec fn is_settled_by(budget: Budget, entries: [Entry], queue: [Dish]) -> Bool {
+spec fn is_settled_by(
+  budget: Budget,
+  entries: [Entry],
+  queue: [Dish],
+  alternatives: [Satellite],
+  margin: Elevation,
+) -> Bool {
   entries.size == queue.size and every turn, entry in entries {
     entry.site == queue[turn].site
       and (entry.outcome is :assigned(_)) == budget.is_served_at_its_turn(turn)
+      and (entry.outcome is :assigned(_)
+        or is_turned_away(
+          entry.outcome,
+          queue[turn],
+          budget.fits_at_its_turn(turn),
+          alternatives,
+          margin,
+        ))
   }
+}
+
+// The outcome is the one for these `fits`, and none of those is on a satellite that works.
+spec fn is_turned_away(
+  outcome: Outcome,
+  dish: Dish,
+  fits: [Bool],
+  alternatives: [Satellite],
+  margin: Elevation,
+) -> Bool {
+  has_distinct_ids(alternatives)
+    and fits.size == alternatives.size
+    and (outcome_of(dish, none, fits, alternatives, margin) returns _)
+    and identical(outcome, outcome_of(dish, none, fits, alternatives, margin))
+    and every at, satellite in alternatives {
+      not (fits[at] and matching.is_workable(dish.survey, satellite, margin))
+    }
 }
 
 spec fn is_settled_in_turn(
@@ -396,7 +439,8 @@ spec fn is_settled_in_turn(
   opaque
 
   any budget: Budget {
-    describes(budget, queue, alternatives, margin) and is_settled_by(budget, entries, queue)
+    describes(budget, queue, alternatives, margin)
+      and is_settled_by(budget, entries, queue, alternatives, margin)
   }
 }
 
@@ -413,7 +457,7 @@ proof fn settled_alike(
   require is_settled_in_turn(other_entries, other_queue, alternatives, margin)
   require begin_alike(queue, other_queue, count)
 
-  claim assign_alike(entries, other_entries, count)
+  claim assign_alike(entries, other_entries, count) and advise_alike(entries, other_entries, count)
 
   prove every a: Budget {
     every b: Budget {
@@ -421,11 +465,47 @@ proof fn settled_alike(
         if describes(a, queue, alternatives, margin)
             and describes(b, other_queue, alternatives, margin) {
           a.is_served_at_its_turn(turn) == b.is_served_at_its_turn(turn)
+            and a.fits_at_its_turn(turn) == b.fits_at_its_turn(turn)
         }
       }
     }
   } by {
     capacity.turns_agree(a, b, turn + 1)
+    capacity.fits_agree(a, b, turn)
+  }
+}
+
+proof fn promise_is_kept(
+  entries: [Entry],
+  queue: [Dish],
+  entries_after: [Entry],
+  queue_after: [Dish],
+  alternatives: [Satellite],
+  margin: Elevation,
+  turn: Size,
+  satellite_id: Int,
+) {
+  require is_settled_in_turn(entries, queue, alternatives, margin)
+  require is_settled_in_turn(entries_after, queue_after, alternatives, margin)
+  require differ_first_by_survey(queue, queue_after, turn)
+  require turn < entries.size and promises(entries[turn].outcome, satellite_id)
+  require every satellite in alternatives {
+    satellite.id != satellite_id
+      or matching.is_workable(queue_after[turn].survey, satellite, margin)
+  }
+
+  claim turn < entries_after.size and entries_after[turn].site == entries[turn].site
+  claim entries_after[turn].outcome is :assigned(_)
+
+  prove every a: Budget {
+    every b: Budget {
+      if describes(a, queue, alternatives, margin)
+          and describes(b, queue_after, alternatives, margin) {
+        a.fits_at_its_turn(turn) == b.fits_at_its_turn(turn)
+      }
+    }
+  } by {
+    capacity.fits_agree(a, b, turn)
   }
 }
 
