@@ -1,6 +1,7 @@
 // Proposes a satellite for each site, so that a site with several choices doesn't take the only
 // room that another could use. It's only advice, since capacity.stet checks each proposal. Here,
 // sites and satellites are known by their positions in the lists that are passed in.
+import bitset { BitSet }
 
 // `choices` has the satellites that work for the site.
 pub data Demand { kbps: Int, choices: List<Int> }
@@ -17,7 +18,10 @@ fn steps_to_make_way(sites: Int, satellites: Int) -> Int { repack_steps / (sites
 
 // Unloading a satellite takes a search for each site that leaves, and if it fails, the next large
 // site starts again. So it stops after this many steps, which lets hundreds leave at the quotas.
-const unload_steps = 2_000_000
+const unload_steps = 1_000_000
+
+// Trying a move takes about as long as looking through this many choices.
+const steps_to_move = 20
 
 // Proposes places that also serve the last of `demands`, where `places` has the sites ahead of it.
 // Those that are placed may be moved to make room, but are never dropped.
@@ -71,27 +75,42 @@ pub fn make_ways(
   ways
 }
 
-// A satellite's room is negative while a search is trying to clear it.
-type Layout { demands: [Demand], places: List<Int?>, room: List<Int> }
+// A satellite's room is negative while a search is trying to clear it. `tenants` has the sites on
+// each satellite, so that a search needn't look through all the rest.
+type Layout { demands: [Demand], places: List<Int?>, room: List<Int>, tenants: List<BitSet> }
 
 // The sites beyond the end of `places` have none.
 fn Layout.of(demands: [Demand], spare_kbps: [Int], places: [Int?]) -> Layout {
-  var layout = Layout { demands, places: demands.map(_ => none), room: copy spare_kbps }
+  var layout = Layout {
+    demands,
+    places: demands.map(_ => none),
+    room: copy spare_kbps,
+    tenants: spare_kbps.map(_ => BitSet()),
+  }
+
   for site, place in places { layout.put(site, place) }
 
   layout
 }
 
 fn Layout.put(edit self, site: Int, place: Int?) {
-  if @places[site] is some(left) { @room[left] += @demands[site].kbps }
-  if place is some(joined) { @room[joined] -= @demands[site].kbps }
+  if @places[site] is some(left) {
+    @room[left] += @demands[site].kbps
+    @tenants[left].remove(site)
+  }
+
+  if place is some(joined) {
+    @room[joined] -= @demands[site].kbps
+    @tenants[joined].add(site)
+  }
+
   @places[site] = place
 }
 
 // ## Moving sites aside
 
 // Each satellite is cleared at most once, which keeps a search short. `undo` has each move's site,
-// and where that was before. `steps` counts the sites and choices that it has had to look through.
+// and where that was before. `steps` counts its moves, and the choices that it has looked through.
 type Search { is_tried: List<Bool>, undo: List<(Int, Int?)> = [], steps: Int = 0 }
 
 // Places a site, if need be by moving others, which may in turn move others. If it returns false,
@@ -99,7 +118,7 @@ type Search { is_tried: List<Bool>, undo: List<(Int, Int?)> = [], steps: Int = 0
 // allow(may-not-terminate): each level marks another satellite as tried.
 fn Search.make_room(edit self, edit layout: Layout, site: Int) -> Bool {
   demand = layout.demands[site]
-  @steps += demand.choices.size
+  @steps += steps_to_move + demand.choices.size
   roomiest = demand.choices.max_by(choice => layout.room[choice]) else return false
   if layout.room[roomiest] >= demand.kbps {
     @move(edit layout, site, roomiest)
@@ -117,11 +136,12 @@ fn Search.make_room(edit self, edit layout: Layout, site: Int) -> Bool {
 
 // Puts a site on a full satellite, and moves others off until it fits.
 fn Search.squeeze_in(edit self, edit layout: Layout, site: Int, satellite: Int) -> Bool {
-  @steps += layout.places.size
   start = @undo.size
   @move(edit layout, site, satellite)
-  for other in 0..layout.places.size {
-    if other == site or layout.places[other] != some(satellite) { continue }
+  var next = 0
+  while layout.tenants[satellite].first_from(next) is some(other) {
+    next = other + 1
+    if other == site or @is_stuck(layout, other) { continue }
     before = @undo.size
     @move(edit layout, other, none)
     if not @make_room(edit layout, other) { @roll_back(edit layout, before) }
@@ -130,6 +150,13 @@ fn Search.squeeze_in(edit self, edit layout: Layout, site: Int, satellite: Int) 
 
   @roll_back(edit layout, start)
   false
+}
+
+// In a long search most sites have nowhere left to go, and it's quicker to look than to try.
+fn Search.is_stuck(edit self, layout: Layout, site: Int) -> Bool {
+  demand = layout.demands[site]
+  @steps += demand.choices.size
+  demand.choices.all(choice => @is_tried[choice] and layout.room[choice] < demand.kbps)
 }
 
 // Places a site on the first of its choices that can be unloaded enough.
@@ -154,9 +181,7 @@ fn Layout.unload(
 ) -> Bool {
   var is_avoided = copy is_dead_end
   is_avoided[satellite] = true
-  for site in 0..@places.size {
-    if @places[site] != some(satellite) { continue }
-
+  for site in @tenants[satellite].list() {
     // Each site has its own search, so that several can leave by the same chain of moves.
     var search = Search { is_tried: is_avoided }
     @put(site, none)
@@ -203,8 +228,7 @@ fn Layout.repack(edit self, newcomers: [Int], spare_kbps: [Int], steps: Int) {
 
   var fresh = Layout.of(@demands, spare_kbps, []), steps_left = steps
   if fresh.fit_all(sites, edit steps_left) {
-    @places = fresh.places
-    @room = fresh.room
+    for site, place in fresh.places { @put(site, place) }
   }
 }
 

@@ -54,10 +54,26 @@ fn way_for_last(demands: [Demand], spare_kbps: [Int], places: [Int]) -> List<Int
 }
 
 test "many sites make way by the same chain of moves" {
-  demands = List.filled(20, demand(1, [0, 1])) + List.filled(20, demand(1, [1, 2]))
-  before = List.filled(20, 0) + List.filled(20, 1)
-  expect way_for_last(demands + [demand(20, [])], [20, 20, 20], before)
+  many = each(20, 900)
+  demands = List.filled(many, demand(1, [0, 1])) + List.filled(many, demand(1, [1, 2]))
+  before = List.filled(many, 0) + List.filled(many, 1)
+  spare_kbps = [many, many, many] + List.filled(46, 0)
+  expect way_for_last(demands + [demand(many, [])], spare_kbps, before)
     == some(before.map(place => place + 1))
+}
+
+// The first 45 satellites are full. The 900 sites on 45 each try those, and then leave by way
+// of 46.
+test "a search that uses up the steps doesn't stop many sites from making way on another satellite" {
+  full = List.filled_by(45, at => at)
+  demands = List.filled(45, demand(1, full))
+    + List.filled(900, demand(1, full + [45, 46]))
+    + List.filled(900, demand(1, [46, 48]))
+    + List.filled(100, demand(1, [47, 48]))
+  before = full + List.filled(900, 45) + List.filled(900, 46) + List.filled(100, 47)
+  spare_kbps = List.filled(45, 1) + [900, 900, 900, 899]
+  ways = make_ways(demands, spare_kbps, before.map(place => some(place)), 900)
+  expect ways[45] is none and ways[47] is some(way) and not way.has(47)
 }
 
 test "two sites make way by trading places" {

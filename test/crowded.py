@@ -53,6 +53,7 @@ def main():
     sites = [call("POST", "/sites", {**site, "name": f"{n}"}, 201) for n in range(SITES)]
 
     check_crowded_island(alternatives, sites, full=45, homes=500, chain=2, hotel_choices=[45])
+    check_crowded_island(alternatives, sites, full=45, homes=150, chain=2, hotel_choices=[45])
 
     # However long the searches are, the plan comes in time, whether they're made to place a site on
     # one satellite or on several, or to find what it would need.
