@@ -163,7 +163,24 @@ test "room that takes a chain of moves counts too" {
   expect answers(plan) == ["to 2", "to 3", "2 part, 3 part, 4 part"]
 }
 
+test "capacity on one satellite comes before a part for another" {
+  dishes = [dish(1, 100, :critical, level([:ku])), dish(2, 100, :high, level([:ku]))]
+  plan = make(dishes, in_the_north([(:ku, 100), (:ka, 100)]), failed_id, 5)
+  expect answers(plan) == ["to 2", "2 capacity, 3 part"]
+  expect listed(plan) == [[], [], [], [2]]
+}
+
 // ## Beyond the limit of the exact search
+
+test "a part alone will do if sixty sites ahead could move aside, and then they do" {
+  clinics = List.filled_by(60, id => dish(id, 500 + id % 2 * 500, :critical, level([:ku, :ka])))
+  alternatives = in_the_north([(:ku, 100_000), (:ka, 60_000)])
+  before = make(clinics + [dish(60, 100_000, :high, level([:c]))], alternatives, failed_id, 5)
+  expect answers(before)[60] == "2 part, 3 part+capacity"
+
+  after = make(clinics + [dish(60, 100_000, :high, level([:c, :ku]))], alternatives, failed_id, 5)
+  expect answers(after) == List<Text>.filled(60, "to 3") + ["to 2"]
+}
 
 // The school is the 17th site, and only just fits. L, S, C and X have the ids 2 to 5.
 fn plan_with_tight_school(found: Survey?, later: [Dish] = []) -> Plan {
@@ -420,4 +437,23 @@ test "later sites make no difference to any site's prospects" {
       expect make(dishes[..turn + 1], alternatives, failed_id, 5).sites[turn] == entry
     }
   }
+}
+
+// The claims would let a weaker search turn more sites away, or list more capacity. The figures are
+// those of the search that the owner was content with, whose prospects weren't yet promises.
+test "as many sites are served as before, and as few prospects list capacity" {
+  set_time_limit(120s)
+  var rng = random.new(6), served = 0, with_capacity = 0
+  for _ in 0..100 {
+    (dishes, alternatives) = draw_tight_island(edit rng)
+    for entry in make(dishes, alternatives, failed_id, 5).sites {
+      match entry.outcome {
+        :assigned(_) => served += 1
+        :unassigned(reason) =>
+          with_capacity += reason.prospects.count(one => one.needs.has(:capacity))
+      }
+    }
+  }
+
+  expect served >= 3388 and with_capacity <= 2118
 }
