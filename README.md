@@ -38,10 +38,11 @@ Each takes a bearer token, apart from `GET /healthz`. An engineer may do all tha
 | `GET /satellites`, `/satellites/:id`, `/sites`, `/sites/:id` | installer | Lists come in pages. Pass a page's `next` as `?after=` |
 | `POST /satellites`, `PATCH`, `DELETE /satellites/:id` | engineer | `name`, `bands`, `azimuth`, `elevation`, `spare_kbps` |
 | `POST /sites`, `PATCH`, `DELETE /sites/:id` | engineer | `name`, `satellite_id` (the one it uses now), `priority`, `needed_kbps` |
+| `GET /accounts` | admin | Pages of the open accounts: `id`, `name`, `role` and `has_token`, which says whether one has been issued |
 | `POST /accounts` | admin | `name` and `role`, which is `installer`, `engineer` or `admin` |
 | `POST /accounts/:id/token` | admin | Issues the account's token, and ends its last one |
 
-- `ADMIN_TOKEN` signs in as account 1, and only ends when the setting is changed. A token that's issued for account 1 works beside it, and only ends when another is issued.
+- `ADMIN_TOKEN` signs in as account 1, and only ends when the setting is changed. It doesn't count as issued. A token that's issued for account 1 works beside it, and only ends when another is issued.
 - Bands are `l`, `s`, `c`, `x`, `ku` and `ka`. Priorities are `critical`, `high` and `normal`.
 - Angles are degrees, with up to two decimal places. Azimuths run from 0 to 360, clockwise from true north, and elevations from 0 to 90.
 - A horizon is a list of arcs, each running clockwise from `from` to `to`. Record open sky too, with an elevation of 0, since a direction that's left out takes a visit.

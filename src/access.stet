@@ -106,6 +106,10 @@ pub fn accounts(admin: Admin) -> sql.Writable<Accounts, sql.Everyone> {
   Accounts.whole().for_staff(admin.staff)
 }
 
+pub fn accounts_to_list(admin: Staff<Login>) -> sql.Rows<Accounts> {
+  Accounts.whole().for_staff(admin).read_only()
+}
+
 pub type Satellites {}
 Satellites is tables.Shared { name = "satellite" }
 

@@ -1,17 +1,29 @@
-// Admins add accounts, and hand out their tokens.
+// Admins list and add accounts, and hand out their tokens.
 import error
 import json { Json }
 import sql { Row }
 import server/auth
-import server/db { Tx }
-import server/http { Created }
+import server/db { Page, Tx }
+import server/http { Created, Staff }
+import server/owned
 import server/verbs { Verbs }
 import ./access { Admin, Role }
 import ./network { Name }
 
 pub fn add_routes(edit router: http.Router<access.Login>) {
+  router.read("GET /accounts", list_accounts)
   router.change("POST /accounts", add_account)
   router.change("POST /accounts/:id/token", replace_token)
+}
+
+data Account is Json, Row { id: Int, name: Name, role: Role, has_token: Bool }
+
+fn list_accounts(admin: Staff<access.Login>, paging: owned.Wanted<100>) -> Page<Account> {
+  rows: sql.Rows<Account> = """
+    select id, name, role, token_hash is not null as has_token
+    from {access.accounts_to_list(admin)}
+    """
+  db.page<Account>(rows, "id", paging.page())
 }
 
 data NewAccount is Json { name: Name, role: Role }

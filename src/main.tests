@@ -112,6 +112,38 @@ test "an admin whose token is replaced can't get another by a request that they'
   })
 }
 
+test "an admin sees each account, and whether it has been issued a token" {
+  with_server(() => {
+    first = `{"id":1,"name":"admin","role":"admin","has_token":false}`
+    expect admin().get("/accounts").json_at("items") == "[{first}]"
+
+    _ = add("/accounts", `{"name": "north-crew", "role": "installer"}`)
+    gateway = add_person("gateway", :engineer)
+    second = `{"id":2,"name":"north-crew","role":"installer","has_token":false}`
+    third = `{"id":3,"name":"gateway","role":"engineer","has_token":true}`
+    expect admin().get("/accounts").json_at("items") == "[{first},{second},{third}]"
+    expect gateway.get("/accounts").status() == 403
+
+    _ = admin().post("/accounts/1/token", "")
+    expect admin().get("/accounts").json_at("items.0") == first.replace("false", "true")
+  })
+}
+
+test "accounts come in pages, in order of id" {
+  many: Sql = """
+    insert into account (name, role) select (200 - n)::text, 'installer' from generate_series(2, 150) n
+    """
+  test_db.run(main, database.Migrations.steps, inserts: [many], () => {
+    first = admin().get("/accounts")
+    second = admin().get("/accounts?after={first.text_at("next")}")
+    ids = [first, second].map(
+      page => List.filled_by(page.int_at("items.size"), at => page.int_at("items.{at}.id"))
+    )
+
+    expect ids == [List.filled_by(100, at => 1 + at), List.filled_by(50, at => 101 + at)]
+  })
+}
+
 test "the server doesn't start without an admin's token that's hard to guess"
     with Keys, KeyChecks = FakeKeys.with_keys([("DATABASE_URL", "".bytes)]) {
   if each(false, true) { Keys.put("ADMIN_TOKEN", "only 15 letters") }
@@ -600,6 +632,7 @@ test "an installer may look and survey, and a stranger may do nothing" {
       ("POST", "/sites", site_json("New"), 403),
       ("PATCH", "/sites/1", `{"priority": "critical"}`, 403),
       ("DELETE", "/sites/1", "", 403),
+      ("GET", "/accounts", "", 403),
       ("POST", "/accounts", `{"name": "mal", "role": "admin"}`, 403),
       ("POST", "/accounts/1/token", "", 403),
     ] {
@@ -714,6 +747,7 @@ fn set_up_crew(name: Str) -> Customer {
   for page in ["plan", "work"] { _ = installer.get("/satellites/{id}/{page}?margin=5") }
   Customer {
     people: [admin(), engineer, installer],
+    refused: [(engineer, "/accounts/*"), (installer, "/accounts/*")],
     never_changes: [
       ([installer], "select * from satellite"),
       ([installer], "select * from site"),
