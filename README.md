@@ -41,6 +41,7 @@ Each takes a bearer token, apart from `GET /healthz`. An engineer may do all tha
 | `GET /accounts` | admin | Pages of the open accounts: `id`, `name`, `role` and `has_token`, which says whether one has been issued |
 | `POST /accounts` | admin | `name` and `role`, which is `installer`, `engineer` or `admin` |
 | `POST /accounts/:id/token` | admin | Issues the account's token, and ends its last one |
+| `DELETE /accounts/:id` | admin | Closes the account, and ends its token. Account 1 gets 409 |
 
 - `ADMIN_TOKEN` signs in as account 1, and only ends when the setting is changed. It doesn't count as issued. A token that's issued for account 1 works beside it, and only ends when another is issued.
 - Bands are `l`, `s`, `c`, `x`, `ku` and `ka`. Priorities are `critical`, `high` and `normal`.
@@ -73,7 +74,7 @@ Proved of the server: every route but `GET /healthz` is set up to require a toke
 Only tested:
 - That the search for room misses nothing within its limit, for assignments and for prospects. It's compared with trying every way on small networks, and with exact models on large ones of one bandwidth. What it proposes is checked on every call, so the rules above hold regardless.
 - Saving and loading the data, and the JSON. After random changes through the routes, the server's plans and lists have to equal those made from a copy of what was entered.
-- Checking a token, that a replaced one changes nothing, what each role may do, requests that race, and the queue for plans.
+- Checking a token, that one changes nothing once it's replaced or its account is closed, listing and closing accounts, what each role may do, requests that race, and the queue for plans.
 - Size. At the quotas (2,000 sites, 720 arcs each and 50 satellites) a script works the main rules out again from the built server's replies. There a plan was measured at 1 to 3 seconds, and the server at about 400 MB. Another script times plans on islands that are made to draw the search out.
 
 Ranges, unique names and references are checked at run time, as data comes in.

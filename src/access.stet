@@ -53,8 +53,8 @@ pub Admin is verbs.Caller<Login> {
   }
 }
 
-// A token may have been replaced since `sign_in`, which runs before a request's body has arrived.
-// If it hasn't, the lock makes a replacement wait for this transaction.
+// A token may have been replaced, or its account closed, since `sign_in`, which runs before a
+// request's body has arrived. If not, the lock makes either of those wait for this transaction.
 fn hold_token(edit tx: Tx, caller: Reader) {
   hash = caller.id.token_hash else return
   account = Accounts.writable(caller.owner())
@@ -64,7 +64,7 @@ fn hold_token(edit tx: Tx, caller: Reader) {
 }
 
 // The first migration adds this account, which is an admin.
-const admin_id: Str = "1"
+pub const admin_id = 1
 
 data TokenOwner is Row { id: Int, role: Role }
 
@@ -77,7 +77,7 @@ pub fn sign_in(request: http.SignInRequest, admin_token: keys.Key) -> auth.SignI
   if proof is not none {
     return auth.by_proof_lookup_with_id(
       proof,
-      _ => :found(Login { account_id: admin_id, token_hash: none }, Int(Role.admin)),
+      _ => :found(Login { account_id: "{admin_id}", token_hash: none }, Int(Role.admin)),
       login => login.account_id,
     )
   }

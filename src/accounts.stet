@@ -1,4 +1,4 @@
-// Admins list and add accounts, and hand out their tokens.
+// Admins list, add and close accounts, and hand out their tokens.
 import error
 import json { Json }
 import sql { Row }
@@ -14,6 +14,7 @@ pub fn add_routes(edit router: http.Router<access.Login>) {
   router.read("GET /accounts", list_accounts)
   router.change("POST /accounts", add_account)
   router.change("POST /accounts/:id/token", replace_token)
+  router.change("DELETE /accounts/:id", close_account)
 }
 
 data Account is Json, Row { id: Int, name: Name, role: Role, has_token: Bool }
@@ -44,4 +45,13 @@ fn replace_token(admin: Admin, edit tx: Tx, id: Int) -> http.Response {
   token = auth.new_token()
   tx.must_change("update {access.accounts(admin)} set token_hash = {token.hash} where id = {id}")
   http.json_with_token(201, "token", token)
+}
+
+// No other row refers to an account, and the table's sequence never gives an id out again.
+fn close_account(admin: Admin, edit tx: Tx, id: Int) {
+  if id == access.admin_id {
+    fail error.conflict("The first account can't be closed.", code: "first_account")
+  }
+
+  tx.must_change("delete from {access.accounts(admin)} where id = {id}")
 }

@@ -32,12 +32,13 @@ fn with_token(name: Str, token: Str) -> TestClient {
 
 fn admin() -> TestClient { with_token("admin", admin_token) }
 
-fn add_person(name: Str, role: Role) -> TestClient {
-  id = admin()
-    .post("/accounts", json.object().put("name", name).put("role", role).finish())
-    .int_at("id")
-  with_token(name, admin().post("/accounts/{id}/token", "").text_at("token"))
+// Returns the account's id, and a client with its token.
+fn add_account(name: Str, role: Role) -> (Int, TestClient) {
+  id = add("/accounts", json.object().put("name", name).put("role", role).finish())
+  (id, with_token(name, admin().post("/accounts/{id}/token", "").text_at("token")))
 }
+
+fn add_person(name: Str, role: Role) -> TestClient { add_account(name, role).1 }
 
 fn satellite_json(
   name: Str,
@@ -141,6 +142,63 @@ test "accounts come in pages, in order of id" {
     )
 
     expect ids == [List.filled_by(100, at => 1 + at), List.filled_by(50, at => 101 + at)]
+  })
+}
+
+test "a closed account's token and id are gone for good, and its name and its work aren't" {
+  with_server(() => {
+    _ = add("/accounts", `{"name": "north-crew", "role": "installer"}`)
+    gateway = add_person("gateway", :engineer)
+    expect gateway.delete("/accounts/2").status() == 403
+    added = gateway.post("/satellites", satellite_json("East")).body
+
+    expect admin().delete("/accounts/3").status() == 204
+    expect gateway.get("/satellites").status() == 401
+    expect admin().get("/satellites/1").body == added
+    expect admin().get("/accounts").int_at("items.size") == 2
+
+    kill()
+    start([])
+    expect add_person("gateway", :engineer).get("/satellites").status() == 200
+    expect admin().get("/accounts").int_at("items.2.id") > 3
+    expect gateway.get("/satellites").status() == 401
+    for id in [3, 0, 999] {
+      expect admin().delete("/accounts/{id}").status() == 404
+      expect admin().post("/accounts/{id}/token", "").status() == 404
+    }
+  })
+}
+
+test "nobody can close account 1" {
+  with_server(() => {
+    for caller in [admin(), add_person("deputy", :admin)] {
+      expect caller.delete("/accounts/1").status() == 409
+    }
+
+    expect admin().get("/accounts").int_at("items.0.id") == 1
+  })
+}
+
+test "an admin may close their own account, and the accounts that they added stay" {
+  with_server(() => {
+    deputy = add_person("deputy", :admin)
+    _ = deputy.post("/accounts", `{"name": "ian", "role": "installer"}`)
+    ian = with_token("ian", deputy.post("/accounts/3/token", "").text_at("token"))
+    expect deputy.delete("/accounts/2").status() == 204
+    expect deputy.get("/accounts").status() == 401
+    expect ian.get("/sites").status() == 200
+  })
+}
+
+test "when two admins close each other's accounts at once, one is left" {
+  with_server(() => {
+    rivals = [add_person("ada", :admin), add_person("mal", :admin)]
+    set_peer("sql", :slow(100ms))
+    statuses = tasks.map_index(2, i => rivals[i].delete("/accounts/{3 - i}").status())
+    set_peer("sql", :ok)
+    expect statuses.sorted() == [204, 401]
+    expect rivals.map(rival => rival.get("/accounts").status() == 200)
+      == statuses.map(status => status == 204)
   })
 }
 
@@ -635,6 +693,7 @@ test "an installer may look and survey, and a stranger may do nothing" {
       ("GET", "/accounts", "", 403),
       ("POST", "/accounts", `{"name": "mal", "role": "admin"}`, 403),
       ("POST", "/accounts/1/token", "", 403),
+      ("DELETE", "/accounts/2", "", 403),
     ] {
       for stranger in [anonymous(), with_token("mal", "a token that was never issued")] {
         expect stranger.call(method, path, body).status() == 401
@@ -667,6 +726,7 @@ test "an engineer may make every change to satellites and sites" {
 const every_write: List<(Text, Text, Text)> = [
   ("POST", "/accounts", `{"name": "New", "role": "admin"}`),
   ("POST", "/accounts/:id/token", `{}`),
+  ("DELETE", "/accounts/:id", `{}`),
   ("POST", "/satellites", satellite_json("New")),
   ("PATCH", "/satellites/:id", `{"spare_kbps": 5}`),
   ("DELETE", "/satellites/:id", `{}`),
@@ -683,53 +743,63 @@ fn every_row() -> List<List<Text?>> {
     """)
 }
 
-test "once a token has been replaced, no request that was begun with it changes anything" {
+type Ending = replaced | closed
+
+fn end_token(id: Int, ending: Ending) {
+  match ending {
+    :replaced => expect admin().post("/accounts/{id}/token", "").status() == 201
+    :closed => expect admin().delete("/accounts/{id}").status() == 204
+  }
+}
+
+test "once a token is replaced or closed, no request that was begun with it changes anything" {
+  ending = each(Ending.all)
   with_server(() => {
     add_island()
     _ = add("/satellites", satellite_json("Unused"))
-    for name in ["mal", "ada"] { _ = add_person(name, :admin) }
+    for name in ["eve", "ada"] { _ = add_person(name, :admin) }
 
     // A route that's added later has to be tried too.
     expect Set.of(served_routes().filter(route => route.0 != "GET"))
       == Set.of(every_write.map(write => (write.0, write.1)))
 
-    for (method, pattern, body) in every_write {
+    for at, (method, pattern, body) in every_write {
       path = pattern.replace(":id", "3")
-      mal = with_token("mal", admin().post("/accounts/2/token", "").text_at("token"))
-      (held, rows_when_replaced) = tasks.all(
+      (id, mal) = add_account("mal {at}", :admin)
+      (held, rows_when_ended) = tasks.all(
         () => mal.with_slow_body(1s).call(method, path, body),
         () => {
           wait(200ms)
-          expect admin().post("/accounts/2/token", "").status() == 201
+          end_token(id, ending)
           every_row()
         },
       )
 
-      expect held.status() == 401 and every_row() == rows_when_replaced
+      expect held.status() == 401 and every_row() == rows_when_ended
       expect admin().call(method, path, body).status() < 300
     }
   })
 }
 
-test "a change that races its token's replacement is saved before that's answered, or not at all" {
+test "a change that races the end of its token is saved before that's answered, or not at all" {
+  ending = each(Ending.all)
   with_server(() => {
     add_first_site()
-    _ = add_person("mal", :engineer)
     var statuses = Set<Int>()
     for head_start in 0..10 {
-      mal = with_token("mal", admin().post("/accounts/2/token", "").text_at("token"))
+      (id, mal) = add_account("mal {head_start}", :engineer)
       set_peer("sql", :slow(100ms))
-      (change, rows_when_replaced) = tasks.all(
+      (change, rows_when_ended) = tasks.all(
         () => mal.patch("/sites/1", site_json("Name {head_start}")),
         () => {
           wait(100ms * head_start)
-          expect admin().post("/accounts/2/token", "").status() == 201
+          end_token(id, ending)
           every_row()
         },
       )
 
       set_peer("sql", :ok)
-      expect every_row() == rows_when_replaced
+      expect every_row() == rows_when_ended
       statuses.add(change.status())
     }
 
