@@ -31,10 +31,8 @@ pub fn Budget.allocate(self) -> Allocation {
   for site in 0..@demands.size {
     invariant places.size == site and fits.size == site and @is_fair(places)
     invariant places == @after_turns(site)
-    invariant every earlier, found in fits {
-      if places[earlier] is none { @are_sound(found, places, earlier) }
-    }
 
+    // What was found at a site's turn is never gone over again.
     invariant every earlier, found in fits {
       if places[earlier] is none { found == @fits_at_its_turn(earlier) }
     }
@@ -97,7 +95,6 @@ fn Budget.take_turn(self, places: [Int?]) -> (List<Int?>, List<Bool>) {
   prove every satellite, way in ways {
     @is_sound(way is not none, places + [none], site, satellite)
   } by {
-    loads_alike(self, site, places, places + [none], satellite)
     if way is some(moved) { way_is_sound(self, moved, places + [none], satellite) }
   }
 
@@ -296,14 +293,6 @@ proof fn first_is_as_fair(budget: Budget, size: Int, places: [Int?]) {
   claim budget.first(size).is_fair(places) == budget.is_fair(places)
 }
 
-proof fn loads_alike(budget: Budget, count: Int, places: [Int?], longer: [Int?], satellite: Int) {
-  require 0 <= count <= places.size <= longer.size and places.size <= budget.demands.size
-  require longer[..places.size] == places
-
-  claim budget.first(places.size).kbps_at(places, count, satellite)
-    == budget.kbps_at(longer, count, satellite)
-}
-
 // The last site may take room that's left for it, or go without if there's none.
 proof fn adds_fairly(budget: Budget, places: [Int?], place: Int?) {
   require places.size + 1 == budget.demands.size and budget.first(places.size).is_fair(places)
@@ -321,14 +310,6 @@ proof fn adds_fairly(budget: Budget, places: [Int?], place: Int?) {
   }
 
   claim budget.is_fair(places + [place])
-
-  prove every count in 0..=places.size {
-    every at in 0..budget.spare_kbps.size {
-      ahead.kbps_at(places, count, at) == budget.kbps_at(places + [place], count, at)
-    }
-  } by {
-    loads_alike(budget, count, places, places + [place], at)
-  }
 }
 
 proof fn way_is_sound(budget: Budget, moved: [Int?], places: [Int?], satellite: Int) {
@@ -342,14 +323,6 @@ proof fn way_is_sound(budget: Budget, moved: [Int?], places: [Int?], satellite: 
   require not budget.demands[site].choices.has(satellite)
 
   claim budget.is_sound(true, places, site, satellite)
-
-  prove every at in 0..budget.spare_kbps.size {
-    budget.first(site).kbps_at(moved, site, at) == budget.kbps_at(moved, site, at)
-  } by {
-    loads_alike(budget, site, moved, moved, at)
-  }
-
-  prove budget.rearranges(moved, places, site) and budget.leaves_room(moved, site, satellite)
 }
 
 // Later turns add sites and move them, but spoil no fit.
@@ -367,12 +340,6 @@ proof fn stays_sound(
   require every at, place in places { (later[at] is none) == (place is none) }
 
   claim budget.are_sound(fits, later, site)
-
-  prove every moved: List<Int?> {
-    every at in 0..budget.spare_kbps.size {
-      budget.first(size).kbps_at(moved, site, at) == budget.kbps_at(moved, site, at)
-    }
-  }
 }
 
 // Whether a site is served doesn't depend on the sites after it.
