@@ -61,9 +61,12 @@ pub fn make_ways(
 
     // They share the steps too, but one long search doesn't leave the rest with none.
     steps_left = max(steps_left, unload_steps / spare_kbps.size)
-    var layout = copy start
+    var layout = copy start, is_blocked = copy is_dead_end
     layout.room[satellite] -= kbps
-    if not layout.unload(satellite, edit is_dead_end, edit steps_left) {
+    if not layout.unload(satellite, edit is_blocked, edit steps_left) {
+      // If some sites did leave, they could again, to make way on another satellite.
+      if layout.places == places { is_dead_end = is_blocked }
+
       var left_to_others = copy spare_kbps
       left_to_others[satellite] -= kbps
       layout.repack([], left_to_others, steps_to_make_way(demands.size + 1, spare_kbps.size))

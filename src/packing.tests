@@ -76,6 +76,16 @@ test "a search that uses up the steps doesn't stop many sites from making way on
   expect ways[45] is none and ways[47] is some(way) and not way.has(47)
 }
 
+// With this many sites and satellites, there are too few steps to start afresh.
+test "a satellite that can't be unloaded enough can still help another to make way" {
+  demands = [demand(50, [0]), demand(50, [0, 2]), demand(50, [0, 1])]
+    + List.filled(1000, demand(1, [3]))
+  before: List<Int> = [0, 0, 1] + List.filled(1000, 3)
+  spare_kbps = [100, 100, 1000, 1000] + List.filled(45, 0)
+  ways = make_ways(demands, spare_kbps, before.map(place => some(place)), 60)
+  expect ways[0] is none and ways[1] is some(way) and way[..3] == [some(0), some(2), some(0)]
+}
+
 test "two sites make way by trading places" {
   demands = [demand(7, [0, 1]), demand(4, [0, 1]), demand(6, [])]
   expect way_for_last(demands, [10, 7], [0, 1]) is some([1, 0])
