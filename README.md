@@ -73,8 +73,9 @@ Proved of the server: every route but `GET /healthz` is set up to require a toke
 
 Only tested:
 - That the search for room misses nothing within its limit, for assignments and for prospects. It's compared with trying every way on small networks, and with exact models on large ones of one bandwidth. What it proposes is checked on every call, so the rules above hold regardless.
+- That the search misses little beyond its limit. On drawn islands it has to serve a set number of sites, and list capacity for no more than a set number of prospects.
 - Saving and loading the data, and the JSON. After random changes through the routes, the server's plans and lists have to equal those made from a copy of what was entered.
 - Checking a token, that one changes nothing once it's replaced or its account is closed, listing and closing accounts, what each role may do, requests that race, and the queue for plans.
-- Size. At the quotas (2,000 sites, 720 arcs each and 50 satellites) a script works the main rules out again from the built server's replies. There a plan was measured at 1 to 3 seconds, and the server at about 400 MB. Another script times plans on islands that are made to draw the search out.
+- Size. At the quotas (2,000 sites, 720 arcs each and 50 satellites) a script works the main rules out again from the built server's replies. There a plan was measured at 1 to 3 seconds, and the server at about 400 MB. Another script times plans on islands that are made to draw the search out, and the slowest took 3 seconds.
 
 Ranges, unique names and references are checked at run time, as data comes in.
