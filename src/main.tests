@@ -132,7 +132,8 @@ test "an admin sees each account, and whether it has been issued a token" {
 
 test "accounts come in pages, in order of id" {
   many: Sql = """
-    insert into account (name, role) select (200 - n)::text, 'installer' from generate_series(2, 150) n
+    insert into account (name, role)
+    select (200 - n)::text, 'installer' from generate_series(2, 150) n
     """
   test_db.run(main, database.Migrations.steps, inserts: [many], () => {
     first = admin().get("/accounts")

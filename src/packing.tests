@@ -64,7 +64,7 @@ test "many sites make way by the same chain of moves" {
 
 // The first 45 satellites are full. The 900 sites on 45 each try those, and then leave by way
 // of 46.
-test "a search that uses up the steps doesn't stop many sites from making way on another satellite" {
+test "a search that uses up the steps doesn't stop many sites from making way elsewhere" {
   full = List.filled_by(45, at => at)
   demands = List.filled(45, demand(1, full))
     + List.filled(900, demand(1, full + [45, 46]))
@@ -78,8 +78,8 @@ test "a search that uses up the steps doesn't stop many sites from making way on
 
 // With this many sites and satellites, there are too few steps to start afresh.
 test "a satellite that can't be unloaded enough can still help another to make way" {
-  demands = [demand(50, [0]), demand(50, [0, 2]), demand(50, [0, 1])]
-    + List.filled(1000, demand(1, [3]))
+  demands =
+    [demand(50, [0]), demand(50, [0, 2]), demand(50, [0, 1])] + List.filled(1000, demand(1, [3]))
   before: List<Int> = [0, 0, 1] + List.filled(1000, 3)
   spare_kbps = [100, 100, 1000, 1000] + List.filled(45, 0)
   ways = make_ways(demands, spare_kbps, before.map(place => some(place)), 60)
