@@ -1,7 +1,7 @@
 # Notes
 
 ## Open questions for the owner
-None.
+- "Nothing is listed unless it gains a wanted site, and loses none ahead of that one." Is that about the upgrade as a whole, or about each job and each Mbps? Rule 17 takes it as the whole. Within the exact limit both readings hold. Beyond it, judging each item takes a plan for each, and at the quotas those don't fit in 30 seconds.
 
 ## Rules that must always hold
 1. No dish is sent to a satellite that doesn't clear its recorded horizon by the required margin, even where the obstruction spans north.
@@ -17,6 +17,12 @@ None.
 11. Once an account is closed, its token sees nothing by a new request, and changes nothing, even by a request that had already begun.
 12. Account 1 is never closed, so there's always a way in.
 13. No list of accounts shows a token or its hash.
+14. At any size, once exactly an upgrade's jobs and purchases are entered, the plan at that margin equals its `plan`. Asking for an upgrade saves nothing.
+15. An upgrade stays within the offers, the limit on `spare_kbps` and `max_short_by`, never counts on unrecorded sky, and its costs add up.
+16. Sites that aren't wanted have no say in an upgrade's `jobs`, `purchases`, `cost` or `dark`.
+17. An upgrade lists nothing unless it gains a wanted site, and loses none ahead of that one.
+18. Each job's site ends up assigned. In a plan of the wanted sites alone, it's on a satellite that it couldn't use before.
+19. In an upgrade, priority comes before money. Within the limit that README.md gives, each wanted site is served if any upgrade serves it with the served sites ahead, at the least cost and then with the fewest jobs.
 
 ## Other rules
 - A site needs a visit if its dish has no survey, or its survey leaves out the satellite's direction. An unrecorded direction is never taken for open sky. Turning an assigned dish toward its new satellite isn't a visit.
@@ -39,7 +45,11 @@ None.
 - So work for one satellite doesn't come before capacity on another. Sites that are judged alone compete for the same room, and where it's short, most such jobs would leave their site dark.
 - Each site's needs are judged alone, at its turn. Two sites may both be told that a part would do, when there's only room for one. So rule 8 doesn't cover work that's also done at sites ahead.
 - A plan isn't saved. It's made from the data as it stands, and the same data gives the same plan.
-- Two plans are made at once. Another waits up to 30 seconds, and then gets 503.
+- Two plans or upgrades are made at once. Another waits up to 30 seconds, and then gets 503.
+- A job's part or mast may open other satellites too, and the plan may put the site on one of those, and not on the job's `satellite`.
+- A mast costs the same whatever it gains.
+- An offer on the failed satellite, or on one that's lower than the margin, still has to be well formed and not repeated.
+- An unknown satellite in an upgrade's path gets 404 before one in its offers gets 400.
 - `GET /healthz` only says that the server is running. It answers 200 while the database is down, when other routes answer 503.
 - Names of sites, of satellites and of accounts are unique as they're spelled, and have up to 100 characters. A bandwidth is at most 1,000,000,000 kbps.
 - A satellite that sites use can't be removed. Removing a site removes its survey.
