@@ -1,5 +1,6 @@
 // Values for tests to start from.
-import ./network { Band, Kbps, Satellite, Survey }
+import ./network { Band, Kbps, Priority, Satellite, Survey }
+import ./order_form { Offer, OrderForm }
 import ./sky { Arc, Azimuth, Elevation }
 
 // It's 30 degrees up.
@@ -18,4 +19,8 @@ pub fn survey(bands: [Band] = [:ku], hill: Elevation = 0) -> Survey {
     bands: Set.of(bands),
     horizon: [Arc { from: 0, to: 360, elevation: 0 }, Arc { from: 45, to: 135, elevation: hill }],
   }
+}
+
+pub fn form(offers: [Offer] = [], cover: Priority = :normal) -> OrderForm {
+  OrderForm { margin: 5, cover, part_cost: 300, mast_cost: 1000, max_short_by: 10, offers }
 }
