@@ -13,7 +13,8 @@ pub Band is Row
 
 pub type Bands = Set<Band> where not it.is_empty(), "must have at least one band"
 
-const max_kbps = 1_000_000_000
+pub const max_kbps = 1_000_000_000
+pub const kbps_per_mbps = 1_000
 
 pub type Kbps = Int where 0 <= it <= max_kbps
 

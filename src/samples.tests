@@ -1,4 +1,6 @@
 // Values for tests to start from.
+import bitset { BitSet }
+import ./market { Customer, Link }
 import ./network { Band, Kbps, Priority, Satellite, Survey }
 import ./order_form { Offer, OrderForm }
 import ./sky { Arc, Azimuth, Elevation }
@@ -23,4 +25,15 @@ pub fn survey(bands: [Band] = [:ku], hill: Elevation = 0) -> Survey {
 
 pub fn form(offers: [Offer] = [], cover: Priority = :normal) -> OrderForm {
   OrderForm { margin: 5, cover, part_cost: 300, mast_cost: 1000, max_short_by: 10, offers }
+}
+
+// `job_costs` has none for a satellite that's out of reach. No job opens a second satellite.
+pub fn customer(kbps: Int, job_costs: [Int?]) -> Customer {
+  working: List<Size> = List.filled_by(job_costs.size, at => Size(at)).filter(at => job_costs[at] == some(0))
+  links = List.filled_by(
+    job_costs.size,
+    at => job_costs[at].map(job_cost => Link { job_cost, opens: BitSet.of(working + [at]) }),
+  )
+
+  Customer { kbps, links }
 }
