@@ -240,7 +240,7 @@ pub proof fn listed_work_is_enough(
 }
 
 // Within a priority, the older site goes first.
-fn affected_by_priority(dishes: [Dish], failed_id: Int) -> List<Dish> {
+pub fn affected_by_priority(dishes: [Dish], failed_id: Int) -> List<Dish> {
   claim is_permutation(
     result.map(dish => dish.site),
     dishes.filter(dish => dish.site.satellite_id == failed_id).map(dish => dish.site),
@@ -256,7 +256,7 @@ fn affected_by_priority(dishes: [Dish], failed_id: Int) -> List<Dish> {
 }
 
 // A satellite that's lower than the margin doesn't clear the open sea, so no mast would help.
-fn alternatives_to(failed_id: Int, satellites: [Satellite], margin: Elevation) -> List<Satellite> {
+pub fn alternatives_to(failed_id: Int, satellites: [Satellite], margin: Elevation) -> List<Satellite> {
   proved require has_distinct_ids(satellites)
 
   claim has_distinct_ids(result)

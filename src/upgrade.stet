@@ -1,0 +1,153 @@
+// One priced list of what to build and buy for the day that a satellite fails, and the plan that
+// follows from it. market.stet only proposes the list, so no mistake there can break a limit.
+import bitset { BitSet }
+import json { Json }
+import ./market { Customer, Link, Market, Supply }
+import ./matching { Need }
+import ./network { Band, Satellite, Site, kbps_per_mbps, max_kbps }
+import ./order_form { Offer, OrderForm }
+import ./plan { Dish, Plan }
+import ./refits { Refit }
+import ./sky { Degrees }
+
+// `plan` is as it will be afterwards, and the other lists show satellites as they are today.
+// `displaced` has the sites that are assigned today, and aren't in `plan`.
+pub data Upgrade is Json {
+  jobs: List<Job>,
+  purchases: List<Purchase>,
+  cost: Int,
+  plan: Plan,
+  dark: List<Dark>,
+  displaced: List<Site>,
+}
+
+// `band` is for a part, and `short_by` for a mast.
+pub data Job { site: Site, satellite: Satellite, band: Band?, short_by: Degrees?, cost: Int }
+pub data Purchase { satellite: Satellite, mbps: Int, cost: Int }
+
+// A wanted site that the plan doesn't assign.
+pub data Dark { site: Site, reason: Need }
+
+pub fn make(dishes: [Dish], satellites: [Satellite], failed_id: Int, form: OrderForm) -> Upgrade {
+  require plan.has_distinct_ids(satellites)
+
+  wanted = plan.affected_by_priority(dishes.filter(dish => is_wanted(dish.site, form)), failed_id)
+  alternatives = plan.alternatives_to(failed_id, satellites, form.margin)
+  (jobs, purchases) = choose(wanted, alternatives, form)
+
+  today = plan.make(dishes, satellites, failed_id, form.margin)
+  after = plan.make(built(dishes, jobs), bought(satellites, purchases), failed_id, form.margin)
+  (assigned_today, assigned) = (assigned_ids(today), assigned_ids(after))
+  Upgrade {
+    cost: jobs.sum(job => job.cost) + purchases.sum(purchase => purchase.cost),
+    jobs,
+    purchases,
+    plan: after,
+    dark: wanted
+      .filter(dish => not assigned.has(dish.site.id))
+      .map(dish => Dark { site: dish.site, reason: why_dark(dish, alternatives, form) }),
+    displaced: today.sites
+      .map(entry => entry.site)
+      .filter(site => assigned_today.has(site.id) and not assigned.has(site.id)),
+  }
+}
+
+fn is_wanted(site: Site, form: OrderForm) -> Bool { Int(site.priority) <= Int(form.cover) }
+
+fn assigned_ids(made: Plan) -> Set<Int> {
+  Set.of(made.sites.filter(entry => entry.outcome is :assigned(_)).map(entry => entry.site.id))
+}
+
+fn why_dark(dish: Dish, alternatives: [Satellite], form: OrderForm) -> Need {
+  if alternatives.is_empty()
+      or alternatives.any(satellite => refits.needed(dish.survey, satellite, form) is not none) {
+    return :capacity
+  }
+
+  takes_visit = alternatives.any(
+    satellite => matching.assess(dish.survey, satellite, form.margin, true).needs.has(:visit)
+  )
+  if takes_visit { :visit } else { :mast }
+}
+
+// ## Choosing
+
+// It's given only the wanted sites, so the others have no say.
+fn choose(
+  wanted: [Dish],
+  alternatives: [Satellite],
+  form: OrderForm,
+) -> (List<Job>, List<Purchase>) {
+  market = Market {
+    customers: wanted.map(dish => customer_of(dish, alternatives, form)),
+    supplies: alternatives.map(satellite => supply_of(satellite, form.offers)),
+  }
+
+  start = market.serve_all_that_fit()
+  order = market.order_for(market.cheapest(start) else start)
+
+  var jobs = List<Job>(), purchases = List<Purchase>()
+  for turn, dish in wanted {
+    if order.jobs[turn] is some(at) { jobs.push(job_for(dish, alternatives[at], form)) }
+  }
+
+  for at, satellite in alternatives {
+    if order.mbps[at] > 0 {
+      purchases.push(purchase_of(satellite, order.mbps[at], form.offers))
+    }
+  }
+
+  (jobs, purchases)
+}
+
+fn customer_of(dish: Dish, alternatives: [Satellite], form: OrderForm) -> Customer {
+  needed = alternatives.map(satellite => refits.needed(dish.survey, satellite, form))
+  links = needed.map(found => found.map(refit => {
+    var opens = BitSet()
+    for at, satellite in alternatives {
+      if needed[at] is some(other) and refit.also_does(other, satellite) { opens.add(at) }
+    }
+
+    Link { job_cost: refit.cost, opens }
+  }))
+
+  Customer { kbps: dish.site.needed_kbps, links }
+}
+
+fn supply_of(satellite: Satellite, offers: [Offer]) -> Supply {
+  spare_kbps = satellite.spare_kbps
+  offer = offers.first_where(offer => offer.satellite_id == satellite.id)
+    else return Supply { spare_kbps, price: 0, max_mbps: 0 }
+
+  max_mbps = min(offer.max_mbps, (max_kbps - spare_kbps) / kbps_per_mbps)
+  Supply { spare_kbps, price: offer.price, max_mbps }
+}
+
+fn job_for(dish: Dish, satellite: Satellite, form: OrderForm) -> Job {
+  refit = refits.needed(dish.survey, satellite, form) else panic("a job is out of reach")
+  if refit.cost == 0 { panic("a job has nothing to do") }
+  Job { site: dish.site, satellite, band: refit.band, short_by: refit.short_by, cost: refit.cost }
+}
+
+fn purchase_of(satellite: Satellite, mbps: Int, offers: [Offer]) -> Purchase {
+  supply = supply_of(satellite, offers)
+  if mbps > supply.max_mbps { panic("a purchase is more than can be bought") }
+  Purchase { satellite, mbps, cost: mbps * supply.price }
+}
+
+// ## Carrying it out
+
+fn built(dishes: [Dish], jobs: [Job]) -> List<Dish> {
+  dishes.map(dish => {
+    job = jobs.first_where(job => job.site.id == dish.site.id) else return dish
+    refit = Refit { band: job.band, short_by: job.short_by, cost: job.cost }
+    Dish { site: dish.site, survey: dish.survey.map(survey => refit.applied_to(survey)) }
+  })
+}
+
+fn bought(satellites: [Satellite], purchases: [Purchase]) -> List<Satellite> {
+  satellites.map(satellite => {
+    purchase = purchases.first_where(one => one.satellite.id == satellite.id) else return satellite
+    Satellite { ..satellite, spare_kbps: satellite.spare_kbps + purchase.mbps * kbps_per_mbps }
+  })
+}
