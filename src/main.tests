@@ -12,8 +12,11 @@ import server/scenarios {
 }
 import server/test_db
 import ./network { Band, Kbps, NeededKbps, Priority, Satellite, Site, Survey }
+import ./order_form { Offer, OrderForm }
 import ./plan { Dish }
+import ./samples
 import ./sky { Arc, Azimuth, Elevation }
+import ./upgrade
 import ./work
 
 with scenarios
@@ -572,6 +575,129 @@ test "with no other satellite, every site needs capacity" {
   })
 }
 
+// ## Upgrades
+
+const upgrade_path: Str = "/satellites/1/upgrade"
+
+const form_json: Str = """
+  \{"margin": 5, "cover": "normal", "part_cost": 300, "mast_cost": 1000, "max_short_by": 10,
+  "offers": [\{"satellite_id": 2, "price": 400, "max_mbps": 10}]}
+  """
+
+fn add_three_sites() {
+  _ = add("/satellites", satellite_json("Main"))
+  _ = add("/satellites", satellite_json("Ku", `["ku"]`, azimuth: "0", spare_kbps: 3000))
+  _ = add("/satellites", satellite_json("Ka", `["ka"]`, azimuth: "0", spare_kbps: 2000))
+  for site in [
+    site_json("Clinic", "critical", 3000),
+    site_json("School", "high", 2000),
+    site_json("Store", "normal", 500),
+  ] {
+    expect admin().put("/sites/{add("/sites", site)}/survey", survey_json()).status() == 200
+  }
+}
+
+test "an upgrade saves nothing, and once it's entered the plan is the one that it showed" {
+  with_server(() => {
+    add_three_sites()
+    ian = add_person("ian", :installer)
+    (rows, today) = (every_row(), ian.get(plan_path).body)
+    (school, ku, ka) =
+      (ian.get("/sites/2").body, ian.get("/satellites/2").body, ian.get("/satellites/3").body)
+
+    reply = ian.post(upgrade_path, form_json)
+    expect reply.status() == 200
+    expect every_row() == rows and ian.get(plan_path).body == today
+
+    _ = admin().put("/sites/2/survey", survey_json(`["ku", "ka"]`))
+    _ = admin().patch("/satellites/2", `{"spare_kbps": 4000}`)
+    ending = `"plan":` + ian.get(plan_path).body + `,"dark":[],"displaced":[]}`
+    jobs = `"jobs":[{"site":` + school + `,"satellite":` + ka + `,"band":"ka","cost":300}]`
+    purchases = `"purchases":[{"satellite":` + ku + `,"mbps":1,"cost":400}]`
+    expect reply.body == "\{{jobs},{purchases},\"cost\":700,{ending}"
+    expect ian.post(upgrade_path, form_json).body == `{"jobs":[],"purchases":[],"cost":0,` + ending
+  })
+}
+
+test "an upgrade shows its masts, and the sites that are dark or displaced" {
+  with_server(() => {
+    add_three_sites()
+    _ = admin().patch("/satellites/3", `{"spare_kbps": 0}`)
+    _ = admin().put("/sites/1/survey", survey_json(arcs: `{"from": 0, "to": 9, "elevation": 35}`))
+    asked = form_json.replace("normal", "high").replace(`"max_mbps": 10`, `"max_mbps": 0`)
+
+    reply = admin().post(upgrade_path, asked)
+    (school, store) = (admin().get("/sites/2").body, admin().get("/sites/3").body)
+    expect reply.json_at("jobs.0").ends_with(`},"short_by":10.00,"cost":1000}`)
+    expect reply.json_at("dark") == `[{"site":` + school + `,"reason":"capacity"}]`
+    expect reply.json_at("displaced") == "[{school},{store}]"
+  })
+}
+
+test "an upgrade takes a satellite that exists, and names a field that's missing or bad" {
+  with_server(() => {
+    add_three_sites()
+    expect admin().post("/satellites/4/upgrade", form_json).status() == 404
+
+    offer = `{"satellite_id": 2, "price": 400, "max_mbps": 10}`
+    for (field, good, bad) in [
+      ("margin", `"margin": 5,`, ""),
+      ("margin", `"margin": 5`, `"margin": 5.001`),
+      ("cover", `"cover": "normal",`, ""),
+      ("cover", "normal", "all"),
+      ("part_cost", `"part_cost": 300,`, ""),
+      ("part_cost", "300", "0"),
+      ("mast_cost", `"mast_cost": 1000,`, ""),
+      ("mast_cost", "1000", "100000001"),
+      ("max_short_by", `"max_short_by": 10,`, ""),
+      ("max_short_by", `"max_short_by": 10`, `"max_short_by": 91`),
+      ("offers", ",\n\"offers\": [{offer}]", ""),
+      ("offers", "[{offer}]", "null"),
+      ("offers[0].price", "400", "0"),
+      ("offers[0].max_mbps", "10}", "1.5}"),
+      ("offers[0].max_mbps", "10}", "-1}"),
+      ("offers[0].max_mbps", "10}", "1000001}"),
+      ("offers[0].satellite_id", `"satellite_id": 2`, `"satellite_id": 4`),
+      ("offers[1].satellite_id", offer, "{offer}, {offer}"),
+    ] {
+      reply = admin().post(upgrade_path, form_json.replace(good, bad))
+      expect reply.status() == 400 and reply.text_at("field") == field
+    }
+  })
+}
+
+test "upgrades wait in the plans' queue" {
+  with_server(() => {
+    add_three_sites()
+    set_peer("sql", :slow(9s))
+    (_, late) = tasks.all(
+      () => tasks.map_index(2, _ => admin().get(plan_path).status()),
+      () => {
+        wait(100ms)
+        status = admin().post(upgrade_path, form_json).status()
+        set_peer("sql", :ok)
+        status
+      },
+    )
+
+    expect late == 503 and admin().post(upgrade_path, form_json).status() == 200
+  })
+}
+
+test "an upgrade that's made during a change is for the network before it or after it" {
+  with_server(() => {
+    add_three_sites()
+    before = admin().post(upgrade_path, form_json).body
+    replies = tasks.map_index(3, i => {
+      if i == 1 { admin().delete("/sites/2") } else { admin().post(upgrade_path, form_json) }
+    })
+
+    after = admin().post(upgrade_path, form_json).body
+    expect before != after
+    for reply in [replies[0], replies[2]] { expect reply.body == before or reply.body == after }
+  })
+}
+
 // ## Against a copy of what was entered
 // The planner's claims start from the sites and satellites that it's given. This checks that it's
 // given what people last entered, and that its answer is what they get back.
@@ -648,7 +774,7 @@ fn Island.change(edit self, edit rng: random.Rng) {
   }
 }
 
-test "after any changes, the plan and the lists are those of the network as it was last entered" {
+test "after any changes, the plan, lists and upgrade are those of the network as last entered" {
   var rng = random.new(each(0..4))
   with_server(() => {
     var island = Island {
@@ -666,6 +792,12 @@ test "after any changes, the plan and the lists are those of the network as it w
         == json.encode(expected)
       expect admin().get("/satellites/{failed_id}/work?margin={margin}").body
         == json.encode(work.lists(expected))
+
+      offers =
+        island.satellites[1..].map(one => Offer { satellite_id: one.id, price: 400, max_mbps: 1 })
+      asked = OrderForm { ..samples.form(offers, Priority.all[rng.below(3)]), margin }
+      expect admin().post("/satellites/{failed_id}/upgrade", json.encode(asked)).body
+        == json.encode(upgrade.make(island.dishes, island.satellites, failed_id, asked))
     }
   })
 }
@@ -681,6 +813,7 @@ test "an installer may look and survey, and a stranger may do nothing" {
       ("GET", "/satellites/1", "", 200),
       ("GET", plan_path, "", 200),
       ("GET", work_path, "", 200),
+      ("POST", upgrade_path, form_json, 200),
       ("GET", "/sites", "", 200),
       ("GET", "/sites/1", "", 200),
       ("GET", "/sites/1/survey", "", 200),
@@ -760,9 +893,10 @@ test "once a token is replaced or closed, no request that was begun with it chan
     _ = add("/satellites", satellite_json("Unused"))
     for name in ["eve", "ada"] { _ = add_person(name, :admin) }
 
-    // A route that's added later has to be tried too.
-    expect Set.of(served_routes().filter(route => route.0 != "GET"))
-      == Set.of(every_write.map(write => (write.0, write.1)))
+    // A route that's added later has to be tried too. An upgrade is a POST that only reads.
+    expect Set.of(served_routes().filter(route => route.0 != "GET")) == Set.of(
+      every_write.map(write => (write.0, write.1)) + [("POST", "/satellites/:id/upgrade")]
+    )
 
     for at, (method, pattern, body) in every_write {
       path = pattern.replace(":id", "3")
@@ -816,6 +950,7 @@ fn set_up_crew(name: Str) -> Customer {
   site_id = engineer.post("/sites", site_json("{name} site", satellite_id: id)).int_at("id")
   _ = installer.put("/sites/{site_id}/survey", survey_json())
   for page in ["plan", "work"] { _ = installer.get("/satellites/{id}/{page}?margin=5") }
+  _ = installer.post("/satellites/{id}/upgrade", form_json)
   Customer {
     people: [admin(), engineer, installer],
     refused: [(engineer, "/accounts/*"), (installer, "/accounts/*")],

@@ -13,7 +13,7 @@ pub Band is Row
 
 pub type Bands = Set<Band> where not it.is_empty(), "must have at least one band"
 
-pub const max_kbps = 1_000_000_000
+const max_kbps = 1_000_000_000
 pub const kbps_per_mbps = 1_000
 
 pub type Kbps = Int where 0 <= it <= max_kbps
@@ -27,6 +27,9 @@ pub data Satellite is Json, Row {
   elevation: Elevation,
   spare_kbps: Kbps,
 }
+
+// How many whole Mbps can be added before `spare_kbps` would pass its limit.
+pub fn Satellite.mbps_to_limit(self) -> Int { (max_kbps - @spare_kbps) / kbps_per_mbps }
 
 // In the order that capacity is given out.
 pub type Priority = critical | high | normal

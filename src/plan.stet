@@ -256,7 +256,11 @@ pub fn affected_by_priority(dishes: [Dish], failed_id: Int) -> List<Dish> {
 }
 
 // A satellite that's lower than the margin doesn't clear the open sea, so no mast would help.
-pub fn alternatives_to(failed_id: Int, satellites: [Satellite], margin: Elevation) -> List<Satellite> {
+pub fn alternatives_to(
+  failed_id: Int,
+  satellites: [Satellite],
+  margin: Elevation,
+) -> List<Satellite> {
   proved require has_distinct_ids(satellites)
 
   claim has_distinct_ids(result)

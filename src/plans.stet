@@ -1,4 +1,4 @@
-// The routes that make a plan. Plans aren't saved, so one never rests on capacity that has gone.
+// The routes that make a plan or an upgrade. Neither is saved, so it never rests on old figures.
 import error
 import json
 import sql { Row }
@@ -8,8 +8,10 @@ import server/slots
 import server/verbs { Verbs }
 import ./access { Reader }
 import ./network { Satellite, Site, Survey }
+import ./order_form { Offer, OrderForm }
 import ./plan { Dish, Plan }
 import ./sky { Elevation }
+import ./upgrade { Upgrade }
 import ./work { Work }
 
 // At the quotas, a plan reads about 80 MB of surveys. So only a few are made at once.
@@ -19,22 +21,45 @@ pub fn add_routes(edit router: http.Router<access.Login>) {
   router.with(http.Options { memory: 512 << 20, cpu: 10s, time_limit: 60s }, group => {
     group.read("GET /satellites/:id/plan", show_plan)
     group.read("GET /satellites/:id/work", show_work)
+    group.read("POST /satellites/:id/upgrade", show_upgrade)
   })
 }
 
 data Terms is http.Query { margin: Elevation }
 
 fn show_plan(caller: Reader, request: http.Request, id: Int, terms: Terms) -> Plan {
-  slots.run_when_free(
-    "plans",
-    () => plans_at_once,
-    30s,
-    () => make_plan(caller, request, id, terms.margin),
-  ) else fail error.unavailable("Too many plans are being made. Try again soon.")
+  in_turn(() => {
+    (satellites, rows) = load(caller, id)
+    request.compute(() => plan.make(rows.map(row => row.dish()), satellites, id, terms.margin))
+  })
 }
 
 fn show_work(caller: Reader, request: http.Request, id: Int, terms: Terms) -> Work {
   work.lists(show_plan(caller, request, id, terms))
+}
+
+fn show_upgrade(caller: Reader, request: http.Request, id: Int, form: OrderForm) -> Upgrade {
+  in_turn(() => {
+    (satellites, rows) = load(caller, id)
+    check_offers(form.offers, satellites)
+    request.compute(() => upgrade.make(rows.map(row => row.dish()), satellites, id, form))
+  })
+}
+
+fn check_offers(offers: [Offer], satellites: [Satellite]) {
+  for at, offer in offers {
+    field = "offers[{at}].satellite_id"
+    known = satellites.find_where(satellite => satellite.id == offer.satellite_id)
+    _ = error.check_field(field, known, "isn't a satellite's id")
+
+    is_repeat = offers[..at].any(earlier => earlier.satellite_id == offer.satellite_id)
+    _ = error.check_field(field, if is_repeat { none } else { known }, "is already offered")
+  }
+}
+
+fn in_turn<R>(make: fn() -> R fails error.Error) -> R {
+  slots.run_when_free("plans", () => plans_at_once, 30s, make)
+    else fail error.unavailable("Too many plans are being made. Try again soon.")
 }
 
 // The survey stays as text until `compute`, where parsing it doesn't hold up other requests.
@@ -49,8 +74,9 @@ fn DishRow.dish(self) -> Dish {
   Dish { site: @site, survey }
 }
 
-fn make_plan(caller: Reader, request: http.Request, id: Int, margin: Elevation) -> Plan {
-  (satellites, rows) = db.snapshot(tx => {
+// Every satellite, and the sites that use this one.
+fn load(caller: Reader, id: Int) -> (List<Satellite>, List<DishRow>) {
+  db.snapshot(tx => {
     all_satellites = tx.all<Satellite>("select * from {access.satellites(caller)} order by id")
     if not all_satellites.any(satellite => satellite.id == id) { fail error.not_found() }
 
@@ -61,6 +87,4 @@ fn make_plan(caller: Reader, request: http.Request, id: Int, margin: Elevation) 
       """)
     (all_satellites, affected)
   })
-
-  request.compute(() => plan.make(rows.map(row => row.dish()), satellites, id, margin))
 }

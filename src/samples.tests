@@ -29,11 +29,12 @@ pub fn form(offers: [Offer] = [], cover: Priority = :normal) -> OrderForm {
 
 // `job_costs` has none for a satellite that's out of reach. No job opens a second satellite.
 pub fn customer(kbps: Int, job_costs: [Int?]) -> Customer {
-  working: List<Size> = List.filled_by(job_costs.size, at => Size(at)).filter(at => job_costs[at] == some(0))
-  links = List.filled_by(
-    job_costs.size,
-    at => job_costs[at].map(job_cost => Link { job_cost, opens: BitSet.of(working + [at]) }),
-  )
+  working: List<Size> =
+    List.filled_by(job_costs.size, at => Size(at)).filter(at => job_costs[at] == some(0))
+  links = List.filled_by(job_costs.size, at => job_costs[at].map(job_cost => Link {
+    job_cost,
+    opens: BitSet.of(working + [at]),
+  }))
 
   Customer { kbps, links }
 }

@@ -4,7 +4,7 @@ import bitset { BitSet }
 import json { Json }
 import ./market { Customer, Link, Market, Supply }
 import ./matching { Need }
-import ./network { Band, Satellite, Site, kbps_per_mbps, max_kbps }
+import ./network { Band, Satellite, Site, kbps_per_mbps }
 import ./order_form { Offer, OrderForm }
 import ./plan { Dish, Plan }
 import ./refits { Refit }
@@ -119,7 +119,7 @@ fn supply_of(satellite: Satellite, offers: [Offer]) -> Supply {
   offer = offers.first_where(offer => offer.satellite_id == satellite.id)
     else return Supply { spare_kbps, price: 0, max_mbps: 0 }
 
-  max_mbps = min(offer.max_mbps, (max_kbps - spare_kbps) / kbps_per_mbps)
+  max_mbps = min(offer.max_mbps, satellite.mbps_to_limit())
   Supply { spare_kbps, price: offer.price, max_mbps }
 }
 
