@@ -1,7 +1,8 @@
+import random
 import ./network { Kbps, NeededKbps, Priority, Survey }
 import ./order_form { Mbps, Price }
 import ./samples { form, satellite }
-import ./sky { Arc, Elevation }
+import ./sky { Arc, Azimuth, Elevation }
 
 const failed_id = 1
 
@@ -137,4 +138,179 @@ test "a visit is the reason if one satellite takes it, and another too tall a ma
   east_only = Survey { ..level([:ku]), horizon: [Arc { from: 45, to: 135, elevation: 60 }] }
   expect outline(upgrade_of([clinic(1, east_only)], [satellite(2, 90), satellite(3, 270)]))
     == ["cost 0", "Clinic is dark for visit"]
+}
+
+// ## Against trying every upgrade
+// This model follows the ticket's words, and calls none of the code that it checks.
+
+const bands_in_order: List<Band> = [:l, :s, :c, :x, :ku, :ka]
+
+type Island { dishes: List<Dish>, alternatives: List<Satellite>, asked: OrderForm }
+
+fn Island.upgrade(self) -> Upgrade { upgrade_of(@dishes, @alternatives, @asked) }
+
+// A dish's id is its turn. Satellite n is at azimuth 10n, and a survey may leave that out.
+fn draw_island(edit rng: random.Rng, sites: Int, satellites: Int) -> Island {
+  unit = [1, 250, 500][rng.below(3)]
+  alternatives = List.filled_by(satellites, at => {
+    bands = rng.sample(Band.all[2..], 1 + rng.below(2))
+    satellite(at + 2, Azimuth(10 * at), bands, Kbps(rng.below(2500 * sites / satellites)))
+  })
+
+  dishes = List.filled_by(sites, id => {
+    var horizon = List<Arc>()
+    for at in 0..satellites {
+      elevation = Elevation(if rng.below(3) == 0 { 24 + rng.below(14) } else { 0 })
+      arc = Arc { from: Azimuth(10 * at), to: Azimuth(10 * at + 5), elevation }
+      if rng.below(10) > 0 { horizon.push(arc) }
+    }
+
+    found = Survey { bands: Set.of(rng.sample(Band.all[2..], 1 + rng.below(2))), horizon }
+    kbps = NeededKbps(unit * (1 + rng.below(3000 / unit)))
+    dish(id, "Site {id}", Priority.all[3 * id / sites], kbps, found)
+  })
+
+  var offers = List<Offer>()
+  for one in alternatives {
+    price = Price(100 * (1 + rng.below(6)))
+    if rng.below(3) > 0 {
+      offers.push(offer(one.id, price, Mbps(rng.below(2 + sites / 3))))
+    }
+  }
+
+  mast_cost = Price(100 * (1 + rng.below(10)))
+  Island { dishes, alternatives, asked: OrderForm { ..form(offers), mast_cost } }
+}
+
+// In these islands the arcs don't meet, and each begins at its satellite.
+fn shortfall(found: Survey, to: Satellite) -> Degrees? {
+  arc = try found.horizon.first_where(arc => arc.from == to.azimuth)
+  max(arc.elevation + 5 - to.elevation, 0)
+}
+
+fn works(found: Survey, to: Satellite) -> Bool {
+  shortfall(found, to) == some(0) and found.bands.has_any(to.bands)
+}
+
+fn after_job(found: Survey, band: Band?, short_by: Degrees?) -> Survey {
+  var after = copy found
+  if band is some(added) { after.bands.add(added) }
+  for edit arc in after.horizon { arc.elevation = max(arc.elevation - (short_by else 0), 0) }
+  after
+}
+
+fn survey_of(one: Dish) -> Survey { one.survey else panic("each drawn dish has a survey") }
+
+fn Island.job(self, one: Dish, to: Satellite) -> Job? {
+  gap = try shortfall(survey_of(one), to)
+  if gap > @asked.max_short_by or works(survey_of(one), to) { return none }
+  var job = Job { site: one.site, satellite: to, band: none, short_by: none, cost: 0 }
+  if not survey_of(one).bands.has_any(to.bands) {
+    job.band = bands_in_order.filter(band => to.bands.has(band))[0]
+    job.cost += @asked.part_cost
+  }
+
+  if gap > 0 {
+    (job.short_by, job.cost) = (gap, job.cost + @asked.mast_cost)
+  }
+
+  job
+}
+
+// The cost and the number of jobs, or none if there's no way.
+type Least = (Int, Int)?
+
+// Tries each job or none at each of these sites, and each satellite that then works for it.
+fn Island.least(self, sites: [Dish], loads: [Int]) -> Least {
+  var purchases = 0
+  for at, one in @alternatives {
+    mbps = (max(loads[at] - one.spare_kbps, 0) + 999) / 1000
+    if mbps == 0 { continue }
+    offered = try @asked.offers.first_where(offered => offered.satellite_id == one.id)
+    if mbps > offered.max_mbps { return none }
+    purchases += mbps * offered.price
+  }
+
+  first = sites.first() else return (purchases, 0)
+  var ways: List<(Survey, Int)> = [(survey_of(first), 0)]
+  for job in @alternatives.filter_map(to => @job(first, to)) {
+    ways.push((after_job(survey_of(first), job.band, job.short_by), job.cost))
+  }
+
+  var least: Least = none
+  for at, to in @alternatives {
+    cost = ways.filter(way => works(way.0, to)).map(way => way.1).min() else continue
+    var more = copy loads
+    more[at] += first.site.needed_kbps
+    rest = @least(sites[1..], more) else continue
+    total = (rest.0 + cost, rest.1 + Int(cost > 0))
+    if least is not some(best) or total < best { least = total }
+  }
+
+  least
+}
+
+fn Island.entered(self, jobs: [Job], purchases: [Purchase]) -> Plan {
+  var after = copy self
+  for job in jobs {
+    edit one = after.dishes[job.site.id]
+    one.survey = after_job(survey_of(one), job.band, job.short_by)
+  }
+
+  for one in purchases {
+    after.alternatives[one.satellite.id - 2].spare_kbps += 1000 * one.mbps
+  }
+
+  plan.make(after.dishes, after.alternatives, failed_id, 5)
+}
+
+fn served(made: Plan) -> List<Bool> { places(made).map(place => place is not none) }
+
+// The rules that hold at any size, where every site is wanted.
+fn Island.expect_sound(self, upgrade: Upgrade) {
+  expect upgrade.plan == @entered(upgrade.jobs, upgrade.purchases)
+
+  var total = 0
+  for job in upgrade.jobs {
+    one = @dishes[job.site.id]
+    expect @job(one, @alternatives[job.satellite.id - 2]) == some(job)
+    expect places(upgrade.plan)[job.site.id] is some(id)
+      and not works(survey_of(one), @alternatives[id - 2])
+    total += job.cost
+  }
+
+  for one in upgrade.purchases {
+    expect @asked.offers.any(
+      offered => offered.satellite_id == one.satellite.id
+        and 1 <= one.mbps <= offered.max_mbps
+        and one.cost == one.mbps * offered.price
+    )
+    total += one.cost
+  }
+
+  expect upgrade.cost == total
+  expect total == 0 or served(upgrade.plan) > served(@entered([], []))
+  expect upgrade.dark.map(dark => dark.site)
+    == @dishes.filter(one => not served(upgrade.plan)[one.site.id]).map(one => one.site)
+}
+
+test "up to 10 sites on 4 alternatives get the best upgrade that there is" {
+  set_time_limit(120s)
+  var rng = random.new(1)
+  for round in 0..330 {
+    sites = if round < 30 { 10 } else { 1 + rng.below(7) }
+    satellites = if round < 30 { 4 } else { 1 + rng.below(4) }
+    island = draw_island(edit rng, sites, satellites)
+
+    var kept = List<Dish>(), least = (0, 0)
+    for one in island.dishes {
+      least = island.least(kept + [one], List.filled(satellites, 0)) else continue
+      kept.push(one)
+    }
+
+    upgrade = island.upgrade()
+    island.expect_sound(upgrade)
+    expect served(upgrade.plan) == island.dishes.map(one => kept.has(one))
+    expect (upgrade.cost, upgrade.jobs.size) == least
+  }
 }
