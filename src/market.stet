@@ -1,6 +1,7 @@
 // What an upgrade can build and buy, and what that costs. As in capacity.stet, sites and satellites
 // are known by their positions, and `places` has a satellite for each site that's served.
 import bitset { BitSet }
+import ./capacity { Budget }
 import ./network { kbps_per_mbps }
 import ./packing { Demand }
 
@@ -29,6 +30,8 @@ pub fn Bill.with_job(self, job_cost: Int) -> Bill {
 }
 
 pub fn Supply.kbps_with(self, mbps: Int) -> Int { @spare_kbps + mbps * kbps_per_mbps }
+
+pub fn Supply.most_kbps(self) -> Int { @kbps_with(@max_mbps) }
 
 // What has to be bought to carry a load, whether or not that much is offered.
 pub fn Supply.mbps_for(self, load: Int) -> Int {
@@ -61,7 +64,8 @@ pub fn Market.loads(self, places: [Int?]) -> List<Int> {
   loads
 }
 
-// Just what has to be built and bought for the sites to be in these places.
+// Just what has to be built and bought for the sites to be in these places, as far as the offers
+// go.
 pub fn Market.order_for(self, places: [Int?]) -> Order {
   loads = @loads(places)
   Order {
@@ -69,7 +73,10 @@ pub fn Market.order_for(self, places: [Int?]) -> Order {
       satellite = try places[site]
       if @customers[site].link(satellite).job_cost > 0 { satellite } else { none }
     }),
-    mbps: List.filled_by(loads.size, at => @supplies[at].mbps_for(loads[at])),
+    mbps: List.filled_by(
+      loads.size,
+      at => min(@supplies[at].mbps_for(loads[at]), @supplies[at].max_mbps),
+    ),
   }
 }
 
@@ -89,13 +96,7 @@ pub fn Market.bill(self, order: Order) -> Bill {
 // Serves each site in turn, if it fits with any jobs and all that's on offer.
 pub fn Market.serve_all_that_fit(self) -> List<Int?> {
   demands = @customers.map(customer => Demand { kbps: customer.kbps, choices: customer.reach() })
-  most_kbps = @supplies.map(supply => supply.kbps_with(supply.max_mbps))
-  var places = List<Int?>()
-  for site in 0..demands.size {
-    places = packing.propose(demands[..site + 1], most_kbps, places) else (places + [none])
-  }
-
-  places
+  Budget { demands, spare_kbps: @supplies.map(supply => supply.most_kbps()) }.allocate().places
 }
 
 // ## Trying every way

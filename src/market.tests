@@ -1,8 +1,4 @@
-import ./samples { customer }
-
-fn supply(spare_kbps: Int, price: Int = 0, max_mbps: Int = 0) -> Supply {
-  Supply { spare_kbps, price, max_mbps }
-}
+import ./samples { customer, supply }
 
 fn cheapest_order(market: Market) -> Order {
   market.order_for(market.cheapest(market.serve_all_that_fit()) else panic("it's a small market"))

@@ -1,6 +1,6 @@
 // Values for tests to start from.
 import bitset { BitSet }
-import ./market { Customer, Link }
+import ./market { Customer, Link, Supply }
 import ./network { Band, Kbps, Priority, Satellite, Survey }
 import ./order_form { Offer, OrderForm }
 import ./sky { Arc, Azimuth, Elevation }
@@ -37,4 +37,8 @@ pub fn customer(kbps: Int, job_costs: [Int?]) -> Customer {
   }))
 
   Customer { kbps, links }
+}
+
+pub fn supply(spare_kbps: Int, price: Int = 0, max_mbps: Int = 0) -> Supply {
+  Supply { spare_kbps, price, max_mbps }
 }
