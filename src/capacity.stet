@@ -9,8 +9,9 @@ pub data Budget { demands: [Demand], spare_kbps: [Int] }
   }
 
 // For a site with no place, `fits` says whether it would have been given one on each satellite, had
-// that been among its choices. For the others it's empty.
-pub data Allocation { places: List<Int?>, fits: List<List<Bool>> }
+// that been among its choices. For the others it's empty. `effort` counts the searches' steps, so
+// that a caller who tries many budgets can stop in time without looking at a clock.
+pub data Allocation { places: List<Int?>, fits: List<List<Bool>>, effort: Int }
 
 // Each site's turn settles for good whether it's served, and if it isn't, where it would fit. It
 // sees none of the sites after it.
@@ -27,7 +28,7 @@ pub fn Budget.allocate(self) -> Allocation {
     if result.places[site] is none { fits == @fits_at_its_turn(site) }
   }
 
-  var places = List<Int?>(), fits = List<List<Bool>>()
+  var places = List<Int?>(), fits = List<List<Bool>>(), effort = 0
   for site in 0..@demands.size {
     invariant places.size == site and fits.size == site and @is_fair(places)
     invariant places == @after_turns(site)
@@ -38,7 +39,7 @@ pub fn Budget.allocate(self) -> Allocation {
     }
 
     proof first_is_as_fair(self, site + 1, places)
-    (after, its_fits) = @first(site + 1).take_turn(places)
+    (after, its_fits, its_effort) = @first(site + 1).take_turn(places)
     prove every earlier, found in fits {
       if places[earlier] is none { @are_sound(found, after, earlier) }
     } by {
@@ -51,9 +52,10 @@ pub fn Budget.allocate(self) -> Allocation {
 
     places = after
     fits.push(its_fits)
+    effort += its_effort
   }
 
-  Allocation { places, fits }
+  Allocation { places, fits, effort }
 }
 
 fn Budget.first(self, count: Int) -> Budget {
@@ -62,10 +64,10 @@ fn Budget.first(self, count: Int) -> Budget {
   Budget { ..self, demands: @demands[..count] }
 }
 
-// Adds the last site to `places`, which has those ahead of it, and also returns its `fits`. Those
-// come from the last search that could have placed it, which doesn't know its choices. So whatever
-// work is done at the site, that search finds the same room again.
-fn Budget.take_turn(self, places: [Int?]) -> (List<Int?>, List<Bool>) {
+// Adds the last site to `places`, which has those ahead of it, and also returns its `fits` and the
+// effort. The fits come from the last search that could have placed it, which doesn't know its
+// choices. So whatever work is done at the site, that search finds the same room again.
+fn Budget.take_turn(self, places: [Int?]) -> (List<Int?>, List<Bool>, Int) {
   proved require places.size + 1 == @demands.size and @is_fair(places)
 
   claim result.0.size == @demands.size and @is_fair(result.0)
@@ -76,18 +78,20 @@ fn Budget.take_turn(self, places: [Int?]) -> (List<Int?>, List<Bool>) {
   }
 
   site = places.size
-  if packing.propose(@demands, @spare_kbps, places) is some(proposal)
+  var effort = 0
+  if packing.propose(@demands, @spare_kbps, places, edit effort) is some(proposal)
       and proposal.get(site) is some(some(choice))
       and @may_replace(proposal, places + [some(choice)])
       and @passes_over_none(proposal) {
-    return (proposal, [])
+    return (proposal, [], effort)
   }
 
-  ways = @first(site).ways_in(places, @demands[site].kbps)
+  (ways, ways_effort) = @first(site).ways_in(places, @demands[site].kbps)
+  effort += ways_effort
   for choice in @demands[site].choices {
     if ways[choice] is some(way) {
       proof adds_fairly(self, way, choice)
-      return (way + [some(choice)], [])
+      return (way + [some(choice)], [], effort)
     }
   }
 
@@ -98,15 +102,16 @@ fn Budget.take_turn(self, places: [Int?]) -> (List<Int?>, List<Bool>) {
     if way is some(moved) { way_is_sound(self, moved, places + [none], satellite) }
   }
 
-  (places + [none], ways.map(way => way is not none))
+  (places + [none], ways.map(way => way is not none), effort)
 }
 
 // For each satellite, places for these sites that leave `kbps` of room on it, if any are found.
-fn Budget.ways_in(self, places: [Int?], kbps: Int) -> List<List<Int?>?> {
+// It also returns the effort.
+fn Budget.ways_in(self, places: [Int?], kbps: Int) -> (List<List<Int?>?>, Int) {
   proved require places.size == @demands.size and @is_fair(places)
 
-  claim result.size == @spare_kbps.size
-  claim every satellite, way in result {
+  claim result.0.size == @spare_kbps.size
+  claim every satellite, way in result.0 {
     if way is some(moved) {
       moved.size == places.size
         and @rearranges(moved, places, places.size)
@@ -117,14 +122,17 @@ fn Budget.ways_in(self, places: [Int?], kbps: Int) -> List<List<Int?>?> {
     }
   }
 
-  proposals = packing.make_ways(@demands, @spare_kbps, places, kbps)
-  List.filled_by(@spare_kbps.size, satellite => {
+  var effort = 0
+  proposals = packing.make_ways(@demands, @spare_kbps, places, kbps, edit effort)
+  ways: List<List<Int?>?> = List.filled_by(@spare_kbps.size, satellite => {
     if @has_room(places, satellite, kbps) { return copy places }
     moved = try proposals[satellite]
     is_way =
       @may_replace(moved, places) and @passes_over_none(moved) and @has_room(moved, satellite, kbps)
     if is_way { moved } else { none }
   })
+
+  (ways, effort)
 }
 
 // Moves could open up room for a site that was turned away when its own search missed a tight fit.
@@ -264,7 +272,7 @@ pub spec fn Budget.fits_at_its_turn(self, site: Int) -> [Bool] {
 spec fn Budget.fits_beside(self, places: [Int?], kbps: Int) -> [Bool] {
   if places.size != @demands.size or not @is_fair(places) { return [] }
   if not (@ways_in(places, kbps) returns _) { return [] }
-  @ways_in(places, kbps).map(way => way is not none)
+  @ways_in(places, kbps).0.map(way => way is not none)
 }
 
 // A fit is real, and isn't on one of the site's own choices, or it would have been placed. For the

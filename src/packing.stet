@@ -23,22 +23,39 @@ const unload_steps = 1_000_000
 // Trying a move takes about as long as looking through this many choices.
 const steps_to_move = 20
 
+// These weights only go into `effort`, where they make a step take about a nanosecond. They're for
+// laying out one site before a search, and for one step of a repack.
+const effort_to_lay_out = 6
+const effort_to_repack = 3
+
 // Proposes places that also serve the last of `demands`, where `places` has the sites ahead of it.
-// Those that are placed may be moved to make room, but are never dropped.
-pub fn propose(demands: [Demand], spare_kbps: [Int], places: [Int?]) -> List<Int?>? {
+// Those that are placed may be moved to make room, but are never dropped. Here and in `make_ways`,
+// the steps that were taken are added to `effort`.
+pub fn propose(
+  demands: [Demand],
+  spare_kbps: [Int],
+  places: [Int?],
+  edit effort: Int,
+) -> List<Int?>? {
   site = places.size
-  demand = demands[site]
   var layout = Layout.of(demands, spare_kbps, places)
+  layout.add(site, spare_kbps)
+  effort += layout.effort
+  if layout.places[site] is none { none } else { layout.places }
+}
+
+fn Layout.add(edit self, site: Int, spare_kbps: [Int]) {
+  demand = @demands[site]
   var search = Search { is_tried: List.filled(spare_kbps.size, false) }
-  if search.make_room(edit layout, site) { return layout.places }
-  if demand.choices.is_empty() or demand.kbps > layout.room.sum() { return none }
+  has_place = search.make_room(edit self, site)
+  @effort += search.steps
+  if has_place or demand.choices.is_empty() or demand.kbps > @room.sum() { return }
 
   // A large site may need many small ones to leave, which takes a search for each of them.
-  is_large = demands.any(other => other.kbps < demand.kbps)
-  if is_large and layout.unload_for(site) { return layout.places }
+  is_large = @demands.any(other => other.kbps < demand.kbps)
+  if is_large and @unload_for(site) { return }
 
-  layout.repack([site], spare_kbps, steps_to_place(demands.size))
-  if layout.places[site] is none { none } else { layout.places }
+  @repack([site], spare_kbps, steps_to_place(@demands.size))
 }
 
 // For each satellite on which `places` leaves less than `kbps` of room, proposes other places for
@@ -48,6 +65,7 @@ pub fn make_ways(
   spare_kbps: [Int],
   places: [Int?],
   kbps: Int,
+  edit effort: Int,
 ) -> List<List<Int?>?> {
   start = Layout.of(demands, spare_kbps, places)
   var ways = List<List<Int?>?>.filled(spare_kbps.size, none)
@@ -72,6 +90,7 @@ pub fn make_ways(
       layout.repack([], left_to_others, steps_to_make_way(demands.size + 1, spare_kbps.size))
     }
 
+    effort += layout.effort
     if layout.room[satellite] >= 0 { ways[satellite] = layout.places }
   }
 
@@ -79,8 +98,15 @@ pub fn make_ways(
 }
 
 // A satellite's room is negative while a search is trying to clear it. `tenants` has the sites on
-// each satellite, so that a search needn't look through all the rest.
-type Layout { demands: [Demand], places: List<Int?>, room: List<Int>, tenants: List<BitSet> }
+// each satellite, so that a search needn't look through all the rest. `effort` counts the steps
+// that have gone into it.
+type Layout {
+  demands: [Demand],
+  places: List<Int?>,
+  room: List<Int>,
+  tenants: List<BitSet>,
+  effort: Int,
+}
 
 // The sites beyond the end of `places` have none.
 fn Layout.of(demands: [Demand], spare_kbps: [Int], places: [Int?]) -> Layout {
@@ -89,6 +115,7 @@ fn Layout.of(demands: [Demand], spare_kbps: [Int], places: [Int?]) -> Layout {
     places: demands.map(_ => none),
     room: copy spare_kbps,
     tenants: spare_kbps.map(_ => BitSet()),
+    effort: demands.size * effort_to_lay_out,
   }
 
   for site, place in places { layout.put(site, place) }
@@ -188,7 +215,9 @@ fn Layout.unload(
     // Each site has its own search, so that several can leave by the same chain of moves.
     var search = Search { is_tried: is_avoided }
     @put(site, none)
-    if not search.make_room(edit self, site) {
+    has_left = search.make_room(edit self, site)
+    @effort += search.steps
+    if not has_left {
       @put(site, satellite)
       is_avoided = search.is_tried
       continue
@@ -233,6 +262,8 @@ fn Layout.repack(edit self, newcomers: [Int], spare_kbps: [Int], steps: Int) {
   if fresh.fit_all(sites, edit steps_left) {
     for site, place in fresh.places { @put(site, place) }
   }
+
+  @effort += fresh.effort + (steps - steps_left) * effort_to_repack
 }
 
 // Tries each way to add these sites, until one fits or the steps run out.

@@ -2,11 +2,21 @@ import random
 
 fn demand(kbps: Int, choices: [Int]) -> Demand { Demand { kbps, choices: copy choices } }
 
+fn proposed(demands: [Demand], spare_kbps: [Int], places: [Int?]) -> List<Int?>? {
+  var effort = 0
+  propose(demands, spare_kbps, places, edit effort)
+}
+
+fn ways_made(demands: [Demand], spare_kbps: [Int], places: [Int?], kbps: Int) -> List<List<Int?>?> {
+  var effort = 0
+  make_ways(demands, spare_kbps, places, kbps, edit effort)
+}
+
 // Takes each site's proposal as it comes, with none of capacity.stet's checks.
 fn in_turn(demands: [Demand], spare_kbps: [Int]) -> List<Int?> {
   var places = List<Int?>()
   for site in 0..demands.size {
-    places = propose(demands[..site + 1], spare_kbps, places) else (places + [none])
+    places = proposed(demands[..site + 1], spare_kbps, places) else (places + [none])
   }
 
   places
@@ -32,7 +42,7 @@ test "a large site is placed when many small ones have to leave by the same chai
   many = each(30, 999)  // Twice the second is as many as the quota allows.
   demands = List.filled(many, demand(1, [1, 2])) + List.filled(many, demand(1, [0, 1]))
   before = List.filled(many, some(1)) + List.filled(many, some(0))
-  expect propose(demands + [demand(many, [0])], [many, many, many], before)
+  expect proposed(demands + [demand(many, [0])], [many, many, many], before)
     == some(List.filled(many, some(2)) + List.filled(many, some(1)) + [some(0)])
 }
 
@@ -49,7 +59,7 @@ test "a search that can't succeed gives up, and later sites are still served" {
 fn way_for_last(demands: [Demand], spare_kbps: [Int], places: [Int]) -> List<Int>? {
   ahead = demands[..places.size]
   before = places.map(place => some(place))
-  after = try make_ways(ahead, spare_kbps, before, demands[places.size].kbps)[0]
+  after = try ways_made(ahead, spare_kbps, before, demands[places.size].kbps)[0]
   after.map(place => place else panic("no site is dropped"))
 }
 
@@ -72,7 +82,7 @@ test "a search that uses up the steps doesn't stop many sites from making way el
     + List.filled(100, demand(1, [47, 48]))
   before = full + List.filled(900, 45) + List.filled(900, 46) + List.filled(100, 47)
   spare_kbps = List.filled(45, 1) + [900, 900, 900, 899]
-  ways = make_ways(demands, spare_kbps, before.map(place => some(place)), 900)
+  ways = ways_made(demands, spare_kbps, before.map(place => some(place)), 900)
   expect ways[45] is none and ways[47] is some(way) and not way.has(47)
 }
 
@@ -82,7 +92,7 @@ test "a satellite that can't be unloaded enough can still help another to make w
     [demand(50, [0]), demand(50, [0, 2]), demand(50, [0, 1])] + List.filled(1000, demand(1, [3]))
   before: List<Int> = [0, 0, 1] + List.filled(1000, 3)
   spare_kbps = [100, 100, 1000, 1000] + List.filled(45, 0)
-  ways = make_ways(demands, spare_kbps, before.map(place => some(place)), 60)
+  ways = ways_made(demands, spare_kbps, before.map(place => some(place)), 60)
   expect ways[0] is none and ways[1] is some(way) and way[..3] == [some(0), some(2), some(0)]
 }
 

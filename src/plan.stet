@@ -314,7 +314,7 @@ fn allocate(
     spare_kbps: alternatives.map(satellite => satellite.spare_kbps),
   }
 
-  Allocation { places, fits } = budget.allocate()
+  Allocation { places, fits, .. } = budget.allocate()
 
   entries = List.filled_by(queue.size, turn => Entry {
     site: queue[turn].site,
