@@ -13,6 +13,9 @@ pub data Budget { demands: [Demand], spare_kbps: [Int] }
 // that a caller who tries many budgets can stop in time without looking at a clock.
 pub data Allocation { places: List<Int?>, fits: List<List<Bool>>, effort: Int }
 
+// Checking one site of a proposal takes about as long as this many of packing.stet's steps.
+const effort_to_check = 40
+
 // Each site's turn settles for good whether it's served, and if it isn't, where it would fit. It
 // sees none of the sites after it.
 pub fn Budget.allocate(self) -> Allocation {
@@ -78,7 +81,7 @@ fn Budget.take_turn(self, places: [Int?]) -> (List<Int?>, List<Bool>, Int) {
   }
 
   site = places.size
-  var effort = 0
+  var effort = site * effort_to_check
   if packing.propose(@demands, @spare_kbps, places, edit effort) is some(proposal)
       and proposal.get(site) is some(some(choice))
       and @may_replace(proposal, places + [some(choice)])
@@ -132,7 +135,8 @@ fn Budget.ways_in(self, places: [Int?], kbps: Int) -> (List<List<Int?>?>, Int) {
     if is_way { moved } else { none }
   })
 
-  (ways, effort)
+  checks = 2 + proposals.count(way => way is not none)
+  (ways, effort + checks * places.size * effort_to_check)
 }
 
 // Moves could open up room for a site that was turned away when its own search missed a tight fit.

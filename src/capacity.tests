@@ -54,6 +54,6 @@ test "a site of the common size is said to fit just where it would be placed aft
 test "a long search for room counts for far more effort than sites that fit at once" {
   demands = List.filled(31, Demand { kbps: 10, choices: [0, 1, 2] })
   (roomy, tight) = ([110, 110, 110], [109, 109, 109])
-  expect 0 < Budget { demands, spare_kbps: roomy }.allocate().effort < 10_000
+  expect 0 < Budget { demands, spare_kbps: roomy }.allocate().effort < 50_000
   expect Budget { demands, spare_kbps: tight }.allocate().effort > 1_000_000
 }

@@ -1,7 +1,7 @@
 // What an upgrade can build and buy, and what that costs. As in capacity.stet, sites and satellites
 // are known by their positions, and `places` has a satellite for each site that's served.
 import bitset { BitSet }
-import ./capacity { Budget }
+import ./capacity { Allocation, Budget }
 import ./network { kbps_per_mbps }
 import ./packing { Demand }
 
@@ -94,9 +94,9 @@ pub fn Market.bill(self, order: Order) -> Bill {
 }
 
 // Serves each site in turn, if it fits with any jobs and all that's on offer.
-pub fn Market.serve_all_that_fit(self) -> List<Int?> {
+pub fn Market.serve_all_that_fit(self) -> Allocation {
   demands = @customers.map(customer => Demand { kbps: customer.kbps, choices: customer.reach() })
-  Budget { demands, spare_kbps: @supplies.map(supply => supply.most_kbps()) }.allocate().places
+  Budget { demands, spare_kbps: @supplies.map(supply => supply.most_kbps()) }.allocate()
 }
 
 // ## Trying every way

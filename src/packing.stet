@@ -25,7 +25,7 @@ const steps_to_move = 20
 
 // These weights only go into `effort`, where they make a step take about a nanosecond. They're for
 // laying out one site before a search, and for one step of a repack.
-const effort_to_lay_out = 6
+const effort_to_lay_out = 3
 const effort_to_repack = 3
 
 // Proposes places that also serve the last of `demands`, where `places` has the sites ahead of it.

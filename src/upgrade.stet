@@ -1,14 +1,15 @@
 // One priced list of what to build and buy for the day that a satellite fails, and the plan that
-// follows from it. market.stet only proposes the list, so no mistake there can break a limit.
+// follows from it. trials.stet only proposes the list, so no mistake there can break a limit.
 import bitset { BitSet }
 import json { Json }
 import ./market { Customer, Link, Market, Supply }
 import ./matching { Need }
 import ./network { Band, Satellite, Site, kbps_per_mbps }
 import ./order_form { Offer, OrderForm }
-import ./plan { Dish, Plan }
+import ./plan { Dish, Entry, Plan }
 import ./refits { Refit }
 import ./sky { Degrees }
+import ./trials
 
 // `plan` is as it will be afterwards, and the other lists show satellites as they are today.
 // `displaced` has the sites that are assigned today, and aren't in `plan`.
@@ -34,28 +35,57 @@ pub fn make(dishes: [Dish], satellites: [Satellite], failed_id: Int, form: Order
   wanted = plan.affected_by_priority(dishes.filter(dish => is_wanted(dish.site, form)), failed_id)
   alternatives = plan.alternatives_to(failed_id, satellites, form.margin)
   (jobs, purchases) = choose(wanted, alternatives, form)
-
   today = plan.make(dishes, satellites, failed_id, form.margin)
-  after = plan.make(built(dishes, jobs), bought(satellites, purchases), failed_id, form.margin)
-  (assigned_today, assigned) = (assigned_ids(today), assigned_ids(after))
-  Upgrade {
-    cost: jobs.sum(job => job.cost) + purchases.sum(purchase => purchase.cost),
-    jobs,
-    purchases,
-    plan: after,
-    dark: wanted
-      .filter(dish => not assigned.has(dish.site.id))
-      .map(dish => Dark { site: dish.site, reason: why_dark(dish, alternatives, form) }),
-    displaced: today.sites
-      .map(entry => entry.site)
-      .filter(site => assigned_today.has(site.id) and not assigned.has(site.id)),
+  if not (jobs.is_empty() and purchases.is_empty()) {
+    after = plan.make(built(dishes, jobs), bought(satellites, purchases), failed_id, form.margin)
+    if gains_a_site(today, after, form) and jobs.all(job => assigns(after, job.site)) {
+      return report(jobs, purchases, today, after, wanted, alternatives, form)
+    }
   }
+
+  report([], [], today, today, wanted, alternatives, form)
 }
 
 fn is_wanted(site: Site, form: OrderForm) -> Bool { Int(site.priority) <= Int(form.cover) }
 
-fn assigned_ids(made: Plan) -> Set<Int> {
-  Set.of(made.sites.filter(entry => entry.outcome is :assigned(_)).map(entry => entry.site.id))
+fn is_assigned(entry: Entry) -> Bool { entry.outcome is :assigned(_) }
+
+fn assigns(made: Plan, site: Site) -> Bool {
+  made.sites.any(entry => entry.site.id == site.id and is_assigned(entry))
+}
+
+// The first site that only one of the plans assigns is a wanted one, and it's assigned afterwards.
+fn gains_a_site(today: Plan, after: Plan, form: OrderForm) -> Bool {
+  for turn, entry in after.sites {
+    if is_assigned(entry) != is_assigned(today.sites[turn]) {
+      return is_assigned(entry) and is_wanted(entry.site, form)
+    }
+  }
+
+  false
+}
+
+fn report(
+  jobs: [Job],
+  purchases: [Purchase],
+  today: Plan,
+  after: Plan,
+  wanted: [Dish],
+  alternatives: [Satellite],
+  form: OrderForm,
+) -> Upgrade {
+  Upgrade {
+    jobs,
+    purchases,
+    cost: jobs.sum(job => job.cost) + purchases.sum(purchase => purchase.cost),
+    plan: after,
+    dark: wanted
+      .filter(dish => not assigns(after, dish.site))
+      .map(dish => Dark { site: dish.site, reason: why_dark(dish, alternatives, form) }),
+    displaced: today.sites
+      .filter(entry => is_assigned(entry) and not assigns(after, entry.site))
+      .map(entry => entry.site),
+  }
 }
 
 fn why_dark(dish: Dish, alternatives: [Satellite], form: OrderForm) -> Need {
@@ -83,8 +113,7 @@ fn choose(
     supplies: alternatives.map(satellite => supply_of(satellite, form.offers)),
   }
 
-  start = market.serve_all_that_fit()
-  order = market.order_for(market.cheapest(start) else start)
+  order = trials.best_order(market)
 
   var jobs = List<Job>(), purchases = List<Purchase>()
   for turn, dish in wanted {

@@ -140,6 +140,18 @@ test "a visit is the reason if one satellite takes it, and another too tall a ma
     == ["cost 0", "Clinic is dark for visit"]
 }
 
+test "sixty sites cost within 5% of the least, whatever unwanted sites follow them" {
+  set_time_limit(120s)
+  wanted = List.filled_by(60, id => dish(id, "Site {id}", :high, [500, 2000][id % 2], level([:ku])))
+  others = List.filled_by(30, at => dish(60 + at, "Store {at}", :normal, 700, level([:ku, :ka])))
+  (alternatives, offers) = (in_the_north([(:ku, 20_000), (:ka, 30_000)]), [offer(2, 400, 100)])
+  alone = upgrade_of(wanted, alternatives, form(offers))
+  expect not places(alone.plan).has(none) and 14_500 <= alone.cost <= 15_225
+
+  beside = upgrade_of(others + wanted, alternatives, form(offers, :high))
+  expect Upgrade { ..beside, plan: alone.plan, displaced: [] } == alone
+}
+
 // ## Against trying every upgrade
 // This model follows the ticket's words, and calls none of the code that it checks.
 
