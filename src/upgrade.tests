@@ -326,3 +326,105 @@ test "up to 10 sites on 4 alternatives get the best upgrade that there is" {
     expect (upgrade.cost, upgrade.jobs.size) == least
   }
 }
+
+// ## Beyond the limit of the exact search
+
+// The least that it costs to serve these sites on three alternatives. It keeps the cheapest jobs
+// for each pair of loads on the first two, so it's only quick if the bandwidths are round numbers.
+fn Island.least_by_loads(self, sites: [Dish]) -> Int? {
+  var cheapest = Map.of_pairs([((0, 0), 0)]), total = 0
+  most = @alternatives.map(one => @most_kbps(one))
+  for one in sites {
+    kbps: Int = one.site.needed_kbps
+    total += kbps
+    var next = Map<(Int, Int), Int>()
+    for at, to in @alternatives {
+      cost = if works(survey_of(one), to) { 0 } else { (@job(one, to) else continue).cost }
+      for (a, b), so_far in cheapest {
+        loads = (a + Int(at == 0) * kbps, b + Int(at == 1) * kbps)
+        if loads.0 > most[0] or loads.1 > most[1] or total - loads.0 - loads.1 > most[2] {
+          continue
+        }
+
+        edit least = next.get_or_insert(loads, so_far + cost)
+        least = min(least, so_far + cost)
+      }
+    }
+
+    cheapest = next
+  }
+
+  cheapest.filter_map(((a, b), jobs) => jobs + (try @least([], [a, b, total - a - b])).0).min()
+}
+
+fn Island.most_kbps(self, one: Satellite) -> Int {
+  one.spare_kbps
+    + @asked.offers.sum(made => Int(made.satellite_id == one.id) * made.max_mbps * 1000)
+}
+
+test "islands of 80 sites cost within 5% of the least" {
+  set_time_limit(120s)
+  var rng = random.new(each(0..12))
+  var island = draw_island(edit rng, 80, 3)
+  for edit one in island.dishes { one.site.needed_kbps = one.site.needed_kbps.round_up(500) }
+
+  upgrade = island.upgrade()
+  island.expect_sound(upgrade)
+  kept = island.dishes.filter(one => served(upgrade.plan)[one.site.id])
+  least = island.least_by_loads(kept) else panic("the plan shows that they fit")
+  expect least <= upgrade.cost and upgrade.cost * 100 <= least * 105
+}
+
+test "beyond the limit, each job and each Mbps is needed, and no promised site is left dark" {
+  set_time_limit(120s)
+  var rng = random.new(each(0..12))
+  (sites, satellites) = (11 + rng.below(40), 2 + rng.below(7))
+  island = draw_island(edit rng, sites, satellites)
+  upgrade = island.upgrade()
+  island.expect_sound(upgrade)
+  for job in upgrade.jobs {
+    fewer = upgrade.jobs.filter(other => other != job)
+    expect served(island.entered(fewer, upgrade.purchases)) < served(upgrade.plan)
+  }
+
+  for at in 0..upgrade.purchases.size {
+    var less = copy upgrade.purchases
+    less[at].mbps -= 1
+    expect served(island.entered(upgrade.jobs, less)) < served(upgrade.plan)
+  }
+
+  for entry in upgrade.plan.sites {
+    :unassigned(reason) = entry.outcome else continue
+    for prospect in reason.prospects {
+      to = island.alternatives[prospect.satellite_id - 2]
+      expect prospect.needs.has(:capacity) or island.job(island.dishes[entry.site.id], to) is none
+    }
+  }
+}
+
+test "sites that aren't wanted have no say" {
+  set_time_limit(120s)
+  var rng = random.new(each(0..12))
+  (sites, satellites) = (6 + rng.below(60), 2 + rng.below(7))
+  var island = draw_island(edit rng, sites, satellites)
+  island.asked.cover = Priority.all[rng.below(2)]
+  whole = island.upgrade()
+  expect whole.plan == island.entered(whole.jobs, whole.purchases)
+
+  island.dishes.retain(one => Int(one.site.priority) <= Int(island.asked.cover))
+  alone = island.upgrade()
+  island.expect_sound(alone)
+  expect Upgrade { ..whole, plan: alone.plan, displaced: alone.displaced } == alone
+}
+
+test "a plan that loses a site ahead, or only gains one that isn't wanted, isn't a gain" {
+  plans = [[3000, 1, 1], [1, 3000, 1], [1, 1, 3000], [1, 1, 1]].map(kbps => {
+    dishes = [clinic(NeededKbps(kbps[0])), school(NeededKbps(kbps[1])), store(NeededKbps(kbps[2]))]
+    plan.make(dishes, in_the_north([(:ku, 10)]), failed_id, 5)
+  })
+
+  expect gains_a_site(plans[0], plans[1], form()) and gains_a_site(plans[2], plans[3], form())
+  expect not gains_a_site(plans[1], plans[0], form())
+  expect not gains_a_site(plans[3], plans[3], form())
+  expect not gains_a_site(plans[2], plans[3], form(cover: :high))
+}
