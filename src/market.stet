@@ -1,7 +1,6 @@
 // What an upgrade can build and buy, and what that costs. As in capacity.stet, sites and satellites
 // are known by their positions, and `places` has a satellite for each site that's served.
 import bitset { BitSet }
-import ./capacity { Allocation, Budget }
 import ./network { kbps_per_mbps }
 import ./packing { Demand }
 
@@ -93,10 +92,27 @@ pub fn Market.bill(self, order: Order) -> Bill {
   bill
 }
 
-// Serves each site in turn, if it fits with any jobs and all that's on offer.
-pub fn Market.serve_all_that_fit(self) -> Allocation {
+// This is far more than 10 sites on 4 satellites can take.
+const max_fitting_effort = 500_000_000
+
+// Serves each site in turn, if it fits with any jobs and all that's on offer. Once the effort has
+// run out, no site is moved to make room.
+pub fn Market.serve_all_that_fit(self) -> List<Int?> {
   demands = @customers.map(customer => Demand { kbps: customer.kbps, choices: customer.reach() })
-  Budget { demands, spare_kbps: @supplies.map(supply => supply.most_kbps()) }.allocate()
+  most_kbps = @supplies.map(supply => supply.most_kbps())
+  var places = List<Int?>(), effort = 0
+  for site, demand in demands {
+    loads = @loads(places)
+    has_room = demand.choices.any(at => loads[at] + demand.kbps <= most_kbps[at])
+    if (has_room or effort < max_fitting_effort)
+        and packing.propose(demands[..site + 1], most_kbps, places, edit effort) is some(proposal) {
+      places = proposal
+    } else {
+      places.push(none)
+    }
+  }
+
+  places
 }
 
 // ## Trying every way

@@ -1,9 +1,7 @@
 import ./samples { customer, supply }
 
 fn cheapest_order(market: Market) -> Order {
-  market.order_for(
-    market.cheapest(market.serve_all_that_fit().places) else panic("it's a small market")
-  )
+  market.order_for(market.cheapest(market.serve_all_that_fit()) else panic("it's a small market"))
 }
 
 test "capacity is bought in whole Mbps, down to the last kbps" {
@@ -43,5 +41,5 @@ test "a search with too many ways to try says so" {
     supplies: List.filled(2, supply(0, price: 1, max_mbps: 40)),
   }
 
-  expect market.cheapest(market.serve_all_that_fit().places) is none
+  expect market.cheapest(market.serve_all_that_fit()) is none
 }

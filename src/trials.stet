@@ -6,8 +6,9 @@ import ./capacity { Allocation, Budget }
 import ./market { Bill, Market, Order }
 import ./packing { Demand }
 
-// The planner's effort in all trials together, which is about 7 seconds' worth.
-const max_effort = 7_000_000_000
+// The planner's effort in all trials together, which is 5 to 10 seconds' worth. The slowest plans
+// take 3,500,000,000 each, and an upgrade needs two of those as well.
+const max_effort = 5_000_000_000
 
 // An order is topped up only this often, since each time may lose as many sites as it gains.
 const max_top_ups = 20
@@ -20,13 +21,12 @@ const stages_per_search = 1_000
 // The order that serves the earliest sites, and then has the least bill, of those that are found.
 // It has no idle job, except that in the last resort a job's site may be left out.
 pub fn best_order(market: Market, effort: Int = max_effort) -> Order {
-  all_that_fit = market.serve_all_that_fit()
-  target = all_that_fit.places
+  target = market.serve_all_that_fit()
   cheapest = market.cheapest(target)
 
   var rng = random.new(1)
   places = cheapest else annealing.search(market, target, stages_per_search, edit rng)
-  var trials = Trials { market, effort_left: effort - all_that_fit.effort }
+  var trials = Trials { market, effort_left: effort }
   first = trials.settle(market.order_for(places))
   if first.has_idle_jobs(market) { return last_resort(market, first) }
 
@@ -47,6 +47,8 @@ fn last_resort(market: Market, trial: Trial) -> Order {
     if not customer.choices_after(none).is_empty() { order.jobs[site] = none }
   }
 
+  // Some of their sites may now be left out, but one more trial is only made if it's a short one.
+  if trial.allocation.effort > max_effort / 4 { return order }
   Trial.of(market, order).without_idle_jobs(market)
 }
 

@@ -152,6 +152,17 @@ test "sixty sites cost within 5% of the least, whatever unwanted sites follow th
   expect Upgrade { ..beside, plan: alone.plan, displaced: [] } == alone
 }
 
+// The school is the 17th site, and only just fits.
+test "a school that's told a mast will do gets one" {
+  dishes = List.filled_by(12, id => dish(id, "Site {id}", :high, 5000, level([:l, :c, :x])))
+    + [dish(12, "Site 12", :high, 1000, level([:s, :c]))]
+    + List.filled_by(3, at => dish(13 + at, "Hotel {at}", :high, 7000, level([:l, :c, :x])))
+    + [dish(16, "School", :high, 2000, level([:l, :s], 27))]
+  alternatives = in_the_north([(:l, 27_000), (:s, 2000), (:c, 25_000), (:x, 30_000)])
+  upgrade = upgrade_of(dishes, alternatives)
+  expect upgrade.cost == 1000 and upgrade.dark.is_empty()
+}
+
 // ## Against trying every upgrade
 // This model follows the ticket's words, and calls none of the code that it checks.
 
