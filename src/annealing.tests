@@ -7,8 +7,7 @@ fn places_found(market: Market, start: [Int?], stages: Int = 2000) -> List<Int?>
 
 fn bill_found(market: Market) -> Bill {
   places = places_found(market, market.serve_all_that_fit())
-  for at, load in market.loads(places) { expect load <= market.supplies[at].most_kbps() }
-
+  expect market.can_carry(places)
   market.bill(market.order_for(places))
 }
 

@@ -63,6 +63,11 @@ pub fn Market.loads(self, places: [Int?]) -> List<Int> {
   loads
 }
 
+pub fn Market.can_carry(self, places: [Int?]) -> Bool {
+  loads = @loads(places)
+  every at in 0..loads.size { loads[at] <= @supplies[at].most_kbps() }
+}
+
 // Just what has to be built and bought for the sites to be in these places, as far as the offers
 // go.
 pub fn Market.order_for(self, places: [Int?]) -> Order {

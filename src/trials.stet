@@ -31,6 +31,7 @@ pub fn best_order(market: Market, effort: Int = max_effort) -> Order {
   if first.has_idle_jobs(market) { return last_resort(market, first) }
 
   var best = trials.top_up(first)
+  trials.search_for_dark_sites(edit best, edit rng)
   if cheapest is none or best.served() != are_served(target) {
     trials.search_again(edit best, target, edit rng)
   }
@@ -50,6 +51,10 @@ fn last_resort(market: Market, trial: Trial) -> Order {
   // Some of their sites may now be left out, but one more trial is only made if it's a short one.
   if trial.allocation.effort > max_effort / 4 { return order }
   Trial.of(market, order).without_idle_jobs(market)
+}
+
+fn searches_for(sites: Int) -> Int {
+  min(max_searches, max_searched_sites.ceil_div(max(sites, 1)))
 }
 
 fn are_served(places: [Int?]) -> List<Bool> { places.map(place => place is not none) }
@@ -189,17 +194,42 @@ fn Trials.top_up(edit self, first: Trial) -> Trial {
   best
 }
 
+// Tries the order for these places, if it would be better were the planner to find them.
+fn Trials.offer_places(edit self, edit best: Trial, places: [Int?]) {
+  order = @market.order_for(places)
+  if not best.is_beaten_by(are_served(places), @market.bill(order)) { return }
+
+  trial = @settle(order)
+  if not trial.has_idle_jobs(@market) { best.keep_better(@top_up(trial), @market) }
+}
+
+// Annealing finds tight fits that moving sites aside misses. So it tries to fit each site that's
+// left out beside the served sites ahead, unless they need more than all the capacity on offer.
+fn Trials.search_for_dark_sites(edit self, edit best: Trial, edit rng: random.Rng) {
+  all_kbps = @market.supplies.sum(supply => supply.most_kbps())
+  var searches_left = searches_for(@market.customers.size) / 2
+  for site in 0..@market.customers.size {
+    if searches_left == 0 or not @can_go_on() { return }
+    if best.allocation.places[site] is not none { continue }
+
+    any_place = @market.customers[site].reach().first() else continue
+    var aim = best.allocation.places[..site] + [some(any_place)]
+    aim.grow_to(@market.customers.size, none)
+    if @market.loads(aim).sum() > all_kbps { continue }
+
+    searches_left -= 1
+    places = annealing.search(@market, aim, stages_per_search, edit rng)
+    if @market.can_carry(places) { @offer_places(edit best, places) }
+  }
+}
+
 // The searches take turns to aim at all of `target`, and at serving the same sites for less.
 fn Trials.search_again(edit self, edit best: Trial, target: [Int?], edit rng: random.Rng) {
-  for search in 1..min(max_searches, max_searched_sites.ceil_div(target.size)) {
+  for search in 1..searches_for(target.size) {
     if not @can_go_on() { return }
     is_short = best.served() < are_served(target)
     aim = if is_short and search % 2 == 0 { copy target } else { copy best.allocation.places }
-    order = @market.order_for(annealing.search(@market, aim, stages_per_search, edit rng))
-    if not best.is_beaten_by(are_served(aim), @market.bill(order)) { continue }
-
-    trial = @settle(order)
-    if not trial.has_idle_jobs(@market) { best.keep_better(@top_up(trial), @market) }
+    @offer_places(edit best, annealing.search(@market, aim, stages_per_search, edit rng))
   }
 }
 

@@ -93,3 +93,21 @@ test "with plenty on offer, every site within reach is served, though the planne
   trial = Trial.of(market, best_order(market, effort: 100_000_000))
   expect trial.served() == market.customers.map(one => not one.reach().is_empty())
 }
+
+test "annealing lights some sites that topping up leaves dark" {
+  set_time_limit(120s)
+  var rng = random.new(8), gains = 0
+  for _ in 0..20 {
+    market = draw_market(edit rng, 50, 5, 0)
+    var trials = Trials { market, effort_left: max_effort }
+    first = trials.settle(market.order_for(market.serve_all_that_fit()))
+    topped_up = trials.top_up(first)
+
+    var best = copy topped_up
+    trials.search_for_dark_sites(edit best, edit rng)
+    expect best.served() >= topped_up.served() and not best.has_idle_jobs(market)
+    gains += Int(best.served() > topped_up.served())
+  }
+
+  expect gains > 0
+}
