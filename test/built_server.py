@@ -40,6 +40,16 @@ def timed_plan():
     return plan
 
 
+def timed_upgrade(offers, limit):
+    form = {"margin": MARGIN, "cover": "normal", "part_cost": 300, "mast_cost": 1000, "max_short_by": 10}
+    began = time.monotonic()
+    upgrade = call("POST", "/satellites/1/upgrade", {**form, "offers": offers})
+    seconds = time.monotonic() - began
+    print(f"an upgrade took {seconds:.1f} s, for {len(upgrade['jobs'])} jobs and a cost of {upgrade['cost']}")
+    assert seconds < limit, f"an upgrade took {seconds:.0f} s"
+    return upgrade
+
+
 def with_server(script):
     server = subprocess.Popen([os.environ["PROGRAM"]], env={**os.environ, "ADMIN_TOKEN": TOKEN})
     try:

@@ -27,8 +27,7 @@ def crowded_island(full, homes, chain, hotel_choices):
     return spare + [10**6] * (SATELLITES - 1 - len(spare)), demands
 
 
-def check_crowded_island(alternatives, sites, **shape):
-    spare, demands = crowded_island(**shape)
+def enter_island(alternatives, sites, spare, demands):
     for at, (satellite, kbps) in enumerate(zip(alternatives, spare, strict=True)):
         call("PATCH", f"/satellites/{satellite['id']}", {"azimuth": 5 * at, "spare_kbps": kbps})
 
@@ -41,17 +40,24 @@ def check_crowded_island(alternatives, sites, **shape):
     with ThreadPoolExecutor(4) as crew:
         list(crew.map(enter, sites, demands))
 
+
+def check_crowded_island(alternatives, sites, **shape):
+    spare, demands = crowded_island(**shape)
+    enter_island(alternatives, sites, spare, demands)
     hotel = demands[-1]
     are_assigned = [entry["outcome"]["status"] == "assigned" for entry in timed_plan()["sites"]]
     assert are_assigned == [demand != hotel for demand in demands], shape
 
 
-def main():
+def add_alternatives_and_sites():
     satellite = {"bands": ["ku"], "azimuth": 0, "elevation": 30, "spare_kbps": 0}
     site = {"satellite_id": 1, "priority": "normal", "needed_kbps": 1}
     alternatives = [call("POST", "/satellites", {**satellite, "name": f"{n}"}, 201) for n in range(SATELLITES)][1:]
-    sites = [call("POST", "/sites", {**site, "name": f"{n}"}, 201) for n in range(SITES)]
+    return alternatives, [call("POST", "/sites", {**site, "name": f"{n}"}, 201) for n in range(SITES)]
 
+
+def main():
+    alternatives, sites = add_alternatives_and_sites()
     check_crowded_island(alternatives, sites, full=45, homes=500, chain=2, hotel_choices=[45])
     check_crowded_island(alternatives, sites, full=45, homes=150, chain=2, hotel_choices=[45])
 
@@ -64,4 +70,5 @@ def main():
         check_crowded_island(alternatives, sites, full=full, homes=homes, chain=chain, hotel_choices=choices)
 
 
-with_server(main)
+if __name__ == "__main__":
+    with_server(main)

@@ -137,4 +137,5 @@ def main():
     assert check_plan(alternatives, sites, surveys) == 0
 
 
-with_server(main)
+if __name__ == "__main__":
+    with_server(main)
