@@ -245,7 +245,7 @@ pub fn affected_by_priority(dishes: [Dish], failed_id: Int) -> List<Dish> {
     result.map(dish => dish.site),
     dishes.filter(dish => dish.site.satellite_id == failed_id).map(dish => dish.site),
   )
-  claim every dish in result { dishes.has(dish) }
+  claim every dish in result { dishes.has(dish) and dish.site.satellite_id == failed_id }
   claim every later, dish in result {
     every earlier in 0..later { may_precede(result[earlier].site, dish.site) }
   }
@@ -264,7 +264,10 @@ pub fn alternatives_to(
   proved require has_distinct_ids(satellites)
 
   claim has_distinct_ids(result)
-  claim every satellite in result { satellites.has(satellite) and satellite.id != failed_id }
+  claim every satellite in result {
+    satellites.has(satellite) and satellite.id != failed_id and satellite.elevation >= margin
+  }
+
   claim every satellite in satellites {
     result.has(satellite) or satellite.id == failed_id or satellite.elevation < margin
   }

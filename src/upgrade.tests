@@ -293,6 +293,10 @@ fn served(made: Plan) -> List<Bool> { places(made).map(place => place is not non
 fn Island.expect_sound(self, upgrade: Upgrade) {
   expect upgrade.plan == @entered(upgrade.jobs, upgrade.purchases)
 
+  turns = upgrade.jobs.map(job => job.site.id)
+  expect turns == Set.of(turns).keys().sorted()
+  expect upgrade.purchases.map(one => one.satellite.id).is_sorted()
+
   var total = 0
   for job in upgrade.jobs {
     one = @dishes[job.site.id]
@@ -312,9 +316,13 @@ fn Island.expect_sound(self, upgrade: Upgrade) {
   }
 
   expect upgrade.cost == total
-  expect total == 0 or served(upgrade.plan) > served(@entered([], []))
   expect upgrade.dark.map(dark => dark.site)
     == @dishes.filter(one => not served(upgrade.plan)[one.site.id]).map(one => one.site)
+
+  (today, after) = (served(@entered([], [])), served(upgrade.plan))
+  expect upgrade.displaced
+    == @dishes.map(one => one.site).filter(site => today[site.id] and not after[site.id])
+  expect total == 0 or after > today
 }
 
 test "up to 10 sites on 4 alternatives get the best upgrade that there is" {
