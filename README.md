@@ -1,6 +1,6 @@
 # Backup satellites for villages
 
-An HTTP service on Postgres that plans for the day an island's main satellite fails. Installers record each dish's bands and horizon, and engineers enter satellites and say what each site needs. The plan gives every affected site another satellite or a reason, with priority sites first. NOTES.md has the open questions and the finer rules.
+An HTTP service on Postgres that plans for the day an island's main satellite fails. Installers record each dish's bands and horizon, and engineers enter satellites and say what each site needs. The plan gives every affected site another satellite or a reason, with priority sites first, and an upgrade prices what to build and buy to serve more of them. NOTES.md has the open questions and the finer rules.
 
 ## Running it
 
@@ -26,6 +26,13 @@ The ridge to the north leaves 2.5 degrees. So the clinic's `outcome` in those tw
     {"status":"assigned","satellite_id":2,"bands":["ku"]}
     {"status":"unassigned","needs":["mast"],"prospects":[{"satellite_id":2,"needs":["mast"],"short_by":2.50}]}
 
+To price the work:
+
+    api /satellites/1/upgrade --json '{"margin": 5, "cover": "normal", "part_cost": 300,
+      "mast_cost": 1000, "max_short_by": 10, "offers": [{"satellite_id": 2, "price": 400, "max_mbps": 10}]}'
+
+That lists one job, a mast at the clinic that gains 2.50 degrees, for 1000.
+
 ## Routes
 
 Each takes a bearer token, apart from `GET /healthz`. An engineer may do all that an installer may, and an admin anything.
@@ -34,6 +41,7 @@ Each takes a bearer token, apart from `GET /healthz`. An engineer may do all tha
 |-|-|-|
 | `GET /satellites/:id/plan?margin=5` | installer | The plan if this satellite fails: `sites` in order of priority, and the load on each of the other `satellites` |
 | `GET /satellites/:id/work?margin=5` | installer | That plan's unassigned sites, as the lists `visit`, `part`, `mast` and `capacity` |
+| `POST /satellites/:id/upgrade` | installer | What to build and buy for that plan, as described below. It saves nothing |
 | `GET`, `PUT /sites/:id/survey` | installer | A dish's `bands` and `horizon`. A new survey replaces the last |
 | `GET /satellites`, `/satellites/:id`, `/sites`, `/sites/:id` | installer | Lists come in pages. Pass a page's `next` as `?after=` |
 | `POST /satellites`, `PATCH`, `DELETE /satellites/:id` | engineer | `name`, `bands`, `azimuth`, `elevation`, `spare_kbps` |
@@ -52,6 +60,35 @@ Each takes a bearer token, apart from `GET /healthz`. An engineer may do all tha
 - A prospect that doesn't list `capacity` is a promise. Do its work and change nothing else, and the next plan assigns the site.
 - The search for room is exact if all sites need the same bandwidth, and for a plan's first 10 sites on up to 4 alternatives. Beyond that limit it may miss a tight fit, or one that takes hundreds of moves. It then lists `capacity` or turns a site away, but never breaks a promise.
 
+## Upgrades
+
+A request needs every one of these fields:
+
+| Field | What |
+|-|-|
+| `margin` | As for a plan |
+| `cover` | A priority. The wanted sites are the affected ones of that priority or higher |
+| `part_cost`, `mast_cost` | Prices, which are whole numbers from 1 to 100,000,000 |
+| `max_short_by` | The most that a mast can gain, in degrees |
+| `offers` | A list of `satellite_id`, `price` for each Mbps, and `max_mbps` (0 to 1,000,000). It may be empty. An unknown or repeated satellite is refused, and one that isn't an alternative is ignored |
+
+An upgrade may do one job at each wanted site, and buy whole Mbps, of 1,000 kbps each. A job is just the part, mast or both that the site needs for one alternative. A part adds the satellite's first band, in the order above, and a mast lowers every arc by `short_by`, stopping at 0. An alternative is out of a site's reach if it takes a visit, or is short by more than `max_short_by`.
+
+| The answer has | What |
+|-|-|
+| `jobs` | In the plan's order: `site`, `satellite`, `band` for a part, `short_by` for a mast, and `cost` |
+| `purchases` | By satellite id: `satellite`, `mbps` and `cost`. Both lists show satellites as they are today |
+| `cost` | Their total |
+| `plan` | The plan for all affected sites, once exactly those jobs and purchases are entered |
+| `dark` | The wanted sites that `plan` doesn't assign: `site` and `reason`. That's `capacity` if an alternative is within reach or there's none at all, else `visit` if one takes a visit, else `mast` |
+| `displaced` | The sites that are assigned today, and aren't in `plan` |
+
+- Priority comes before money. In the plan's order, each wanted site is served if any upgrade serves it together with the served sites ahead. Of the upgrades that serve those sites, the answer is the cheapest, and then the one with fewest jobs. The same data and request give the same answer.
+- That's exact for up to 10 wanted sites on up to 4 alternatives. Beyond that it may miss a tight fit or a saving, but islands of 80 sites usually cost within 5% of the least.
+- At any size, each job's site ends up assigned. In a plan of the wanted sites alone, it's on a satellite that it couldn't use before. An upgrade lists nothing unless it gains a wanted site, and loses none ahead of that one.
+- The search also drops each job or Mbps that the plan can do without, but its work is limited, and with hundreds of sites it may not get to them all. Where plans are slowest, it may give up on jobs at sites that already have a satellite that works, or list nothing.
+- **A real survey that differs from the listed work may give another plan.** That includes a taller mast, or another band.
+
 ## What's proved, and what's tested
 
 Proved of the planner, for any sites, surveys, satellites and margin that it's given:
@@ -67,15 +104,25 @@ Proved of the planner, for any sites, surveys, satellites and margin that it's g
 - If a prospect of the plan's last site lists capacity, the satellite has no room beside the sites ahead, where the plan puts them. Since later sites have no say, that's so for any site, in a plan without the sites after it. That moving the sites ahead wouldn't help is only tested.
 - Each list of work has exactly the sites with that need, once each and in the plan's order, with the first prospect's satellite and `short_by`. So a visit, a part or a mast that's listed is really needed for that satellite, and `short_by` is exact there too.
 
-Those proofs start from the rows once they're loaded, and stop before the JSON. They're about a plan that's returned, and don't rule out a panic or a timeout, which fails the request.
+Proved of an upgrade, at any size:
+- Its `plan` is the planner's for the surveys and satellites with exactly its jobs and purchases applied, so all of the above holds of it.
+- Each job is at a wanted site, for an alternative whose direction the site has recorded. It's just the part, mast or both that are needed, within `max_short_by` and at the stated prices, and the satellite works afterwards.
+- Each purchase is on a different alternative, within its offer and the limit on `spare_kbps`, and at the offer's price. `cost` is the total.
+- Each job's site is assigned in `plan`. If anything is listed, `plan` gains a wanted site, and loses none ahead of that one. These two are checked on every call, and if either fails, nothing is listed.
+
+An upgrade that listed nothing would meet all of those, so how good it is is only tested.
+
+Those proofs start from the rows once they're loaded, and stop before the JSON. They're about an answer that's returned, and don't rule out a panic or a timeout, which fails the request.
 
 Proved of the server: every route but `GET /healthz` is set up to require a token.
 
 Only tested:
 - That the search for room misses nothing within its limit, for assignments and for prospects. It's compared with trying every way on small networks, and with exact models on large ones of one bandwidth. What it proposes is checked on every call, so the rules above hold regardless.
 - That the search misses little beyond its limit. On drawn islands it has to serve a set number of sites, and list capacity for no more than a set number of prospects.
-- Saving and loading the data, and the JSON. After random changes through the routes, the server's plans and lists have to equal those made from a copy of what was entered.
+- That an upgrade serves the right sites at the least cost within its limit, against trying every way. At 80 sites on 3 alternatives, its cost is compared with the exact least for the sites that it serves.
+- That sites that aren't wanted have no say in an upgrade, that a site has at most one job and ends up on a satellite that it couldn't use before, the order of the lists, and `dark` and `displaced`.
+- Saving and loading the data, and the JSON. After random changes through the routes, the server's plans, lists and upgrades have to equal those made from a copy of what was entered.
 - Checking a token, that one changes nothing once it's replaced or its account is closed, listing and closing accounts, what each role may do, requests that race, and the queue for plans.
-- Size. At the quotas (2,000 sites, 720 arcs each and 50 satellites) a script works the main rules out again from the built server's replies. There a plan was measured at 1 to 3 seconds, and the server at about 400 MB. Another script times plans on islands that are made to draw the search out, and the slowest took 3 seconds.
+- Size. At the quotas (2,000 sites, 720 arcs each and 50 satellites) a script works the main rules out again from the built server's replies. There a plan was measured at 1 to 3 seconds, and the server at about 400 MB. Another script times plans on islands that are made to draw the search out, and the slowest took 3 to 6 seconds. An upgrade at the quotas took about 9 seconds, and a script enters it and compares the plans. On the slowest islands one took 20 seconds, in slow/crowded_upgrades.py, which the gate doesn't run.
 
 Ranges, unique names and references are checked at run time, as data comes in.
