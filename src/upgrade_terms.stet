@@ -128,7 +128,6 @@ proof fn holds_for_the_original(job: Job, dish: Dish, dishes: [Dish], form: Orde
   claim job.site == dish.site and is_wanted(job.site, form)
   claim any original in dishes { is_job_at(job, original, form) }
 
-  prove dishes.has(dish)
   prove every original in dishes {
     if original == dish { is_job_at(job, original, form) }
   }
