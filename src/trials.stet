@@ -30,9 +30,10 @@ pub fn best_order(market: Market, effort: Int = max_effort) -> Order {
   first = trials.settle(market.order_for(places))
   if first.has_idle_jobs(market) { return last_resort(market, first) }
 
-  // The order works, so making it better isn't worth as long a wait.
-  trials.effort_left -= effort / 3
   var best = trials.top_up(first)
+
+  // What's left to find is tight fits and savings, which aren't worth as long a wait.
+  trials.effort_left -= effort / 3
   trials.search_for_dark_sites(edit best, edit rng)
   if cheapest is none or best.served() != are_served(target) {
     trials.search_again(edit best, target, edit rng)
