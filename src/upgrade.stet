@@ -82,7 +82,12 @@ pub fn make(dishes: [Dish], satellites: [Satellite], failed_id: Int, form: Order
   report([], [], today, today, wanted, alternatives, form)
 }
 
-fn is_wanted(site: Site, form: OrderForm) -> Bool { Int(site.priority) <= Int(form.cover) }
+fn is_wanted(site: Site, form: OrderForm) -> Bool {
+  claim result
+    == (site.priority == form.cover or site.priority is :critical or form.cover is :normal)
+
+  Int(site.priority) <= Int(form.cover)
+}
 
 fn is_assigned(entry: Entry) -> Bool { entry.outcome is :assigned(_) }
 
