@@ -948,7 +948,7 @@ fn set_up_crew(name: Str) -> Customer {
   id = engineer.post("/satellites", satellite_json("{name} main")).int_at("id")
   _ = engineer.post("/satellites", satellite_json("{name} spare"))
   site_id = engineer.post("/sites", site_json("{name} site", satellite_id: id)).int_at("id")
-  _ = installer.put("/sites/{site_id}/survey", survey_json())
+  _ = installer.put("/sites/{site_id}/survey", survey_json(json.encode(Band.all)))
   for page in ["plan", "work"] { _ = installer.get("/satellites/{id}/{page}?margin=5") }
   _ = installer.post("/satellites/{id}/upgrade", form_json)
   Customer {
