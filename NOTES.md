@@ -1,7 +1,7 @@
 # Notes
 
 ## Open questions for the owner
-- "Nothing is listed unless it gains a wanted site, and loses none ahead of that one." Is that about the upgrade as a whole, or about each job and each Mbps? Rule 17 takes it as the whole. Within the exact limit both readings hold. Beyond it, judging each item takes a plan for each, and at the quotas those don't fit in 30 seconds.
+- "Nothing is listed unless it gains a wanted site, and loses none ahead of that one." Is that about the upgrade as a whole, or about each job and each Mbps? Rule 17 takes it as the whole. Within the exact limit both readings hold. Beyond it, judging each item takes a plan for each, and at the quotas those don't fit in 30 seconds. So items are only judged one by one for as long as the search's effort lasts.
 
 ## Rules that must always hold
 1. No dish is sent to a satellite that doesn't clear its recorded horizon by the required margin, even where the obstruction spans north.

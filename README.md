@@ -123,6 +123,6 @@ Only tested:
 - That sites that aren't wanted have no say in an upgrade, that a site has at most one job and ends up on a satellite that it couldn't use before, the order of the lists, and `dark` and `displaced`.
 - Saving and loading the data, and the JSON. After random changes through the routes, the server's plans, lists and upgrades have to equal those made from a copy of what was entered.
 - Checking a token, that one changes nothing once it's replaced or its account is closed, listing and closing accounts, what each role may do, requests that race, and the queue for plans.
-- Size. At the quotas (2,000 sites, 720 arcs each and 50 satellites) a script works the main rules out again from the built server's replies. There a plan was measured at 1 to 3 seconds, and the server at about 400 MB. Another script times plans on islands that are made to draw the search out, and the slowest took 3 to 6 seconds. An upgrade at the quotas took about 9 seconds, and a script enters it and compares the plans. On the slowest islands one took 20 seconds, in slow/crowded_upgrades.py, which the gate doesn't run.
+- Size. At the quotas (2,000 sites, 720 arcs each and 50 satellites) a script works the main rules out again from the built server's replies. There a plan was measured at 1 to 3 seconds, and the server at about 400 MB. Another script times plans on islands that are made to draw the search out, and the slowest took 3 to 6 seconds. An upgrade at the quotas took 2 to 13 seconds, and the server 560 MB with two at once. A script enters one and compares the plans. On the slowest islands one took 20 seconds, in slow/crowded_upgrades.py, which the gate doesn't run.
 
 Ranges, unique names and references are checked at run time, as data comes in.
