@@ -1,7 +1,9 @@
 # Notes
 
 ## Open questions for the owner
-- "Nothing is listed unless it gains a wanted site, and loses none ahead of that one." Is that about the upgrade as a whole, or about each job and each Mbps? Rule 17 takes it as the whole. Within the exact limit both readings hold. Beyond it, judging each item takes a plan for each, and at the quotas those don't fit in 30 seconds. So items are only judged one by one for as long as the search's effort lasts.
+- May a move take the room that a site ahead of it needs? The ticket's six codes would let it, but rule 5 forbids it. So such a move gets 409 with a seventh code, `priority` (rule 22). "Ahead" is the plan's order, so it includes an older site of the same priority.
+- Should a move also leave room for a site ahead that still needs work, or for a site on a third satellite? It doesn't, since either would refuse moves that the plan itself shows, and leave a village dark beside unused room. So after a move, such a site's prospect may list `capacity`, or a third satellite's plan may turn it away.
+- Should moving back be exempt from `priority`? It isn't, since nothing records which satellite has failed, or where a site came from. So a site can't move back while the plan for the satellite that it's on now needs that room for a site ahead.
 
 ## Rules that must always hold
 1. No dish is sent to a satellite that doesn't clear its recorded horizon by the required margin, even where the obstruction spans north.
@@ -23,6 +25,9 @@
 17. An upgrade lists nothing unless it gains a wanted site, and loses none ahead of that one.
 18. Each job's site ends up assigned. In a plan of the wanted sites alone, it's on a satellite that it couldn't use before.
 19. In an upgrade, priority comes before money. Within the limit that README.md gives, each wanted site is served if any upgrade serves it with the served sites ahead, at the least cost and then with the fewest jobs.
+20. A move changes the site and both satellites together, or changes nothing.
+21. Moves never change the satellites' total spare capacity, even when they're repeated or made at once.
+22. Rule 5 holds across a move. If the plan for the satellite that's being left, at the move's margin, assigns a site ahead of the one that moves, it still does afterwards.
 
 ## Other rules
 - A site needs a visit if its dish has no survey, or its survey leaves out the satellite's direction. An unrecorded direction is never taken for open sky. Turning an assigned dish toward its new satellite isn't a visit.
@@ -30,7 +35,9 @@
 - Hills and trees are recorded in degrees above level, as seen from the dish. So a plan says how many degrees a site is short by, and not how many metres of mast it needs.
 - A satellite has one pair of pointing angles for the whole island. Satellites and surveys both use true north.
 - A site gets all that it needs from one satellite, or nothing. A smaller site further down the order may then use what it couldn't.
-- A plan reserves nothing, and `spare_kbps` is only ever what an engineer entered. After really moving sites to a satellite, an engineer has to lower its figure, or the next plan offers that room again.
+- A plan reserves nothing. `spare_kbps` only changes by a move, or when an engineer enters it. Adding, correcting or removing a site changes no satellite.
+- A move gives back what the site needs now, even if that has been corrected since it arrived.
+- In a move, the satellite that's being left stands for the one that failed. Whether the new one is working is for the engineer to know.
 - Clearing the horizon by exactly the margin is enough.
 - An arc includes both of its ends, and where arcs meet or overlap the highest counts. 0 and 360 are the same direction.
 - An arc with no width is refused, since 90 to 90 could mean a pole or the whole horizon. The whole horizon is 0 to 360.
@@ -45,7 +52,7 @@
 - So work for one satellite doesn't come before capacity on another. Sites that are judged alone compete for the same room, and where it's short, most such jobs would leave their site dark.
 - Each site's needs are judged alone, at its turn. Two sites may both be told that a part would do, when there's only room for one. So rule 8 doesn't cover work that's also done at sites ahead.
 - A plan isn't saved. It's made from the data as it stands, and the same data gives the same plan.
-- Two plans or upgrades are made at once. Another waits up to 30 seconds, and then gets 503.
+- Two plans, upgrades or moves are made at once. Another waits up to 30 seconds, and then gets 503. Before it joins that queue, a move waits in the same way for other moves.
 - A job's part or mast may open other satellites too, and the plan may put the site on one of those, and not on the job's `satellite`.
 - A mast costs the same whatever it gains.
 - An offer on the failed satellite, or on one that's lower than the margin, still has to be well formed and not repeated.
