@@ -53,6 +53,14 @@ pub Admin is verbs.Caller<Login> {
   }
 }
 
+// A route that begins its own transaction takes this caller, and admits it there.
+pub type SignedInEngineer = verbs.HasRole<Login, 1>
+
+pub fn admit_engineer(by: SignedInEngineer, edit tx: Tx) -> Engineer {
+  hold_token(edit tx, by.caller)
+  Editor { reader: by.caller }
+}
+
 // A token may have been replaced, or its account closed, since `sign_in`, which runs before a
 // request's body has arrived. If not, the lock makes either of those wait for this transaction.
 fn hold_token(edit tx: Tx, caller: Reader) {

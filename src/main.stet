@@ -11,6 +11,7 @@ import server/http
 import ./access { Role }
 import ./accounts
 import ./database
+import ./moves
 import ./plans
 import ./satellites
 import ./sites
@@ -30,6 +31,7 @@ fn add_routes(edit router: http.Router<access.Login>) {
   sites.add_routes(edit router)
   surveys.add_routes(edit router)
   plans.add_routes(edit router)
+  moves.add_routes(edit router)
   router.health("/healthz", () => true)
 }
 

@@ -698,6 +698,184 @@ test "an upgrade that's made during a change is for the network before it or aft
   })
 }
 
+// ## Moves
+
+fn move_json(satellite_id: Int, margin: Str = "5") -> Text {
+  `{"satellite_id": ` + "{satellite_id}" + `, "margin": ` + margin + "}"
+}
+
+// Returns "moved", or the code of the refusal.
+fn try_move(site_id: Int, satellite_id: Int, margin: Str = "5") -> Text {
+  reply = admin().post("/sites/{site_id}/move", move_json(satellite_id, margin))
+  if reply.status() == 200 { return "moved" }
+  expect reply.status() == 409
+  reply.text_at("code")
+}
+
+fn expect_refused(code: Str, site_id: Int, satellite_id: Int) {
+  rows = every_row()
+  expect try_move(site_id, satellite_id) == code and every_row() == rows
+}
+
+// Each satellite's spare capacity, in order of id.
+fn spares() -> List<Int> {
+  page = admin().get("/satellites")
+  List.filled_by(page.int_at("items.size"), at => page.int_at("items.{at}.spare_kbps"))
+}
+
+// Main has no spare, and satellite 2 is Ku. Each site has `ku` and open sky.
+fn add_main_and_ku(spare_kbps: Int, sites: [Text]) {
+  _ = add("/satellites", satellite_json("Main", azimuth: "0", spare_kbps: 0))
+  _ = add("/satellites", satellite_json("Ku", azimuth: "0", spare_kbps: spare_kbps))
+  for site in sites {
+    expect admin().put("/sites/{add("/sites", site)}/survey", survey_json()).status() == 200
+  }
+}
+
+fn add_clinic_and_school() {
+  add_main_and_ku(5000, [site_json("Clinic", "critical", 3000), site_json("School", "high", 2000)])
+}
+
+test "a move changes the site and both satellites, once, and moving back undoes it" {
+  with_server(() => {
+    add_clinic_and_school()
+    (rows, survey) = (every_row(), admin().get("/sites/1/survey").body)
+
+    reply = admin().post("/sites/1/move", move_json(2))
+    expect reply.status() == 200 and reply.int_at("site.satellite_id") == 2
+    expect spares() == [3000, 2000]
+    (site, from, to) = (
+      admin().get("/sites/1").body,
+      admin().get("/satellites/1").body,
+      admin().get("/satellites/2").body,
+    )
+    expect reply.body == `{"site":` + site + `,"from":` + from + `,"to":` + to + "}"
+
+    after = admin().get(plan_path)
+    expect names_in(after, "sites") == ["School"]
+      and after.int_at("sites.0.outcome.satellite_id") == 2
+    expect admin().get("/sites/1/survey").body == survey
+    expect_refused("already_there", 1, 2)
+
+    expect try_move(2, 2) == "moved" and spares() == [5000, 0]
+    expect try_move(1, 1) == "moved" and try_move(2, 1) == "moved"
+    expect every_row() == rows
+  })
+}
+
+test "correcting or removing a site that has moved changes no satellite" {
+  with_server(() => {
+    add_main_and_ku(10_000, [
+      site_json("Clinic", "critical", 3000),
+      site_json("Store", "normal", 500),
+    ])
+    expect try_move(2, 2) == "moved" and spares() == [500, 9500]
+    expect admin().patch("/sites/2", `{"satellite_id": 1}`).status() == 200
+    expect spares() == [500, 9500]
+    expect admin().delete("/sites/2").status() == 204 and spares() == [500, 9500]
+  })
+}
+
+test "a site may move to a satellite that the plan doesn't show for it" {
+  with_server(() => {
+    add_main_and_ku(2000, [
+      site_json("Clinic", "critical", 2000),
+      site_json("School", "high", 2000),
+    ])
+    ka = add("/satellites", satellite_json("Ka", `["ka"]`, azimuth: "0", spare_kbps: 2000))
+    _ = admin().put("/sites/1/survey", survey_json(`["ku", "ka"]`))
+    expect admin().get(plan_path).int_at("sites.0.outcome.satellite_id") == ka
+    expect try_move(1, 2) == "moved" and spares() == [2000, 0, 2000]
+  })
+}
+
+test "a move is refused for a visit, then a part, then a mast, then capacity" {
+  with_server(() => {
+    _ = add("/satellites", satellite_json("Main", azimuth: "0", spare_kbps: 0))
+    ka = add("/satellites", satellite_json("Ka", `["ka"]`, azimuth: "0", spare_kbps: 999))
+    clinic = add("/sites", site_json("Clinic", "critical", 1000))
+    expect_refused("visit", clinic, ka)
+
+    south = `{"from": 10, "to": 350, "elevation": 0}`
+    ridge = south + `, {"from": 350, "to": 10, "elevation": 25.01}`
+    for (code, survey) in [
+      ("visit", survey_json(arcs: south)),
+      ("part", survey_json(arcs: ridge)),
+      ("mast", survey_json(`["ku", "ka"]`, ridge)),
+      ("capacity", survey_json(`["ku", "ka"]`, ridge.replace("25.01", "25"))),
+    ] {
+      expect admin().put("/sites/{clinic}/survey", survey).status() == 200
+      expect_refused(code, clinic, ka)
+    }
+
+    _ = admin().patch("/satellites/{ka}", `{"spare_kbps": 1000}`)
+    expect try_move(clinic, ka) == "moved"
+  })
+}
+
+test "a site can't move to a satellite that's lower than the margin" {
+  with_server(() => {
+    add_main_and_ku(1000, [site_json("Clinic", "critical", 1000)])
+    _ = admin().patch("/satellites/2", `{"elevation": 4}`)
+    expect_refused("too_low", 1, 2)
+    expect try_move(1, 2, margin: "4") == "moved"
+  })
+}
+
+test "a move can't take the old satellite's spare capacity past its limit" {
+  with_server(() => {
+    add_main_and_ku(1000, [site_json("Clinic", "critical", 1000)])
+    _ = admin().patch("/satellites/1", `{"spare_kbps": 999999001}`)
+    expect_refused("over_limit", 1, 2)
+    _ = admin().patch("/satellites/1", `{"spare_kbps": 999999000}`)
+    expect try_move(1, 2) == "moved" and spares() == [1_000_000_000, 0]
+  })
+}
+
+test "a move can't take the room of a site of higher priority, or of an older one of its own" {
+  with_server(() => {
+    add_main_and_ku(3000, [
+      site_json("Store", "normal", 500),
+      site_json("Clinic", "critical", 3000),
+    ])
+    expect_refused("priority", 1, 2)
+    expect admin().post("/sites/1/move", move_json(2)).text_at("error")
+      == "Site 2 comes first, and would lose its place."
+
+    _ = admin().patch("/sites/2", `{"priority": "normal"}`)
+    expect_refused("priority", 2, 2)
+    expect try_move(1, 2) == "moved"
+  })
+}
+
+test "a move takes an engineer, a site that exists, and a satellite and a margin" {
+  with_server(() => {
+    add_clinic_and_school()
+    (eve, ian) = (add_person("eve", :engineer), add_person("ian", :installer))
+    rows = every_row()
+    expect ian.post("/sites/1/move", move_json(2)).status() == 403
+    expect anonymous().post("/sites/1/move", move_json(2)).status() == 401
+    for (field, body) in [
+      ("margin", `{"satellite_id": 2}`),
+      ("margin", move_json(2, "91")),
+      ("margin", move_json(2, "-1")),
+      ("margin", move_json(2, "5.001")),
+      ("satellite_id", `{"margin": 5}`),
+      ("satellite_id", move_json(3)),
+    ] {
+      reply = eve.post("/sites/1/move", body)
+      expect reply.status() == 400 and reply.text_at("field") == field
+    }
+
+    for satellite_id in [2, 3] {
+      expect eve.post("/sites/3/move", move_json(satellite_id)).status() == 404
+    }
+
+    expect every_row() == rows
+    expect eve.post("/sites/1/move", move_json(2)).status() == 200
+  })
+}
+
 // ## Against a copy of what was entered
 // The planner's claims start from the sites and satellites that it's given. This checks that it's
 // given what people last entered, and that its answer is what they get back.
@@ -823,6 +1001,7 @@ test "an installer may look and survey, and a stranger may do nothing" {
       ("DELETE", "/satellites/2", "", 403),
       ("POST", "/sites", site_json("New"), 403),
       ("PATCH", "/sites/1", `{"priority": "critical"}`, 403),
+      ("POST", "/sites/1/move", move_json(2), 403),
       ("DELETE", "/sites/1", "", 403),
       ("GET", "/accounts", "", 403),
       ("POST", "/accounts", `{"name": "mal", "role": "admin"}`, 403),
@@ -867,6 +1046,7 @@ const every_write: List<(Text, Text, Text)> = [
   ("POST", "/sites", site_json("New")),
   ("PATCH", "/sites/:id", `{"priority": "critical"}`),
   ("PUT", "/sites/:id/survey", survey_json()),
+  ("POST", "/sites/:id/move", move_json(2)),
   ("DELETE", "/sites/:id", `{}`),
 ]
 
@@ -946,11 +1126,12 @@ fn set_up_crew(name: Str) -> Customer {
   engineer = add_person("{name} engineer", :engineer)
   installer = add_person("{name} installer", :installer)
   id = engineer.post("/satellites", satellite_json("{name} main")).int_at("id")
-  _ = engineer.post("/satellites", satellite_json("{name} spare"))
+  spare_id = engineer.post("/satellites", satellite_json("{name} spare")).int_at("id")
   site_id = engineer.post("/sites", site_json("{name} site", satellite_id: id)).int_at("id")
   _ = installer.put("/sites/{site_id}/survey", survey_json(json.encode(Band.all)))
   for page in ["plan", "work"] { _ = installer.get("/satellites/{id}/{page}?margin=5") }
   _ = installer.post("/satellites/{id}/upgrade", form_json)
+  for to in [spare_id, id] { _ = engineer.post("/sites/{site_id}/move", move_json(to)) }
   Customer {
     people: [admin(), engineer, installer],
     refused: [(engineer, "/accounts/*"), (installer, "/accounts/*")],

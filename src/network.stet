@@ -47,6 +47,9 @@ pub data Site is Json, Row {
   needed_kbps: NeededKbps,
 }
 
+// Sites are served in this order. Within a priority, the older one goes first.
+pub fn Site.rank(self) -> (Int, Int) { (Int(@priority), @id) }
+
 // This is enough for a reading at every half degree.
 const max_arcs = 720
 

@@ -250,9 +250,7 @@ pub fn affected_by_priority(dishes: [Dish], failed_id: Int) -> List<Dish> {
     every earlier in 0..later { may_precede(result[earlier].site, dish.site) }
   }
 
-  dishes
-    .filter(dish => dish.site.satellite_id == failed_id)
-    .sorted_by(dish => (Int(dish.site.priority), dish.site.id))
+  dishes.filter(dish => dish.site.satellite_id == failed_id).sorted_by(dish => dish.site.rank())
 }
 
 // A satellite that's lower than the margin doesn't clear the open sea, so no mast would help.

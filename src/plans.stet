@@ -2,7 +2,7 @@
 import error
 import json
 import sql { Row }
-import server/db
+import server/db { Tx }
 import server/http
 import server/slots
 import server/verbs { Verbs }
@@ -17,8 +17,10 @@ import ./work { Work }
 // At the quotas, a plan reads about 80 MB of surveys. So only a few are made at once.
 const plans_at_once = 2
 
+pub const route_options = http.Options { memory: 512 << 20, cpu: 10s, time_limit: 60s }
+
 pub fn add_routes(edit router: http.Router<access.Login>) {
-  router.with(http.Options { memory: 512 << 20, cpu: 10s, time_limit: 60s }, group => {
+  router.with(route_options, group => {
     group.read("GET /satellites/:id/plan", show_plan)
     group.read("GET /satellites/:id/work", show_work)
     group.read("POST /satellites/:id/upgrade", show_upgrade)
@@ -29,7 +31,7 @@ data Terms is http.Query { margin: Elevation }
 
 fn show_plan(caller: Reader, request: http.Request, id: Int, terms: Terms) -> Plan {
   in_turn(() => {
-    (satellites, rows) = load(caller, id)
+    (satellites, rows) = db.snapshot(tx => load(caller, edit tx, id))
     request.compute(() => plan.make(rows.map(row => row.dish()), satellites, id, terms.margin))
   })
 }
@@ -40,7 +42,7 @@ fn show_work(caller: Reader, request: http.Request, id: Int, terms: Terms) -> Wo
 
 fn show_upgrade(caller: Reader, request: http.Request, id: Int, form: OrderForm) -> Upgrade {
   in_turn(() => {
-    (satellites, rows) = load(caller, id)
+    (satellites, rows) = db.snapshot(tx => load(caller, edit tx, id))
     check_offers(form.offers, satellites)
     request.compute(() => upgrade.make(rows.map(row => row.dish()), satellites, id, form))
   })
@@ -57,15 +59,15 @@ fn check_offers(offers: [Offer], satellites: [Satellite]) {
   }
 }
 
-fn in_turn<R>(make: fn() -> R fails error.Error) -> R {
+pub fn in_turn<R>(make: fn() -> R fails error.Error) -> R {
   slots.run_when_free("plans", () => plans_at_once, 30s, make)
     else fail error.unavailable("Too many plans are being made. Try again soon.")
 }
 
 // The survey stays as text until `compute`, where parsing it doesn't hold up other requests.
-data DishRow is Row { site: Site, findings: Text? }
+pub data DishRow is Row { site: Site, findings: Text? }
 
-fn DishRow.dish(self) -> Dish {
+pub fn DishRow.dish(self) -> Dish {
   findings = @findings else return Dish { site: @site, survey: none }
   survey = json.decode<Survey>(findings) catch e {
     fail error.other("site {@site.id} has a damaged survey: {e}")
@@ -75,16 +77,14 @@ fn DishRow.dish(self) -> Dish {
 }
 
 // Every satellite, and the sites that use this one.
-fn load(caller: Reader, id: Int) -> (List<Satellite>, List<DishRow>) {
-  db.snapshot(tx => {
-    all_satellites = tx.all<Satellite>("select * from {access.satellites(caller)} order by id")
-    if not all_satellites.any(satellite => satellite.id == id) { fail error.not_found() }
+pub fn load(caller: Reader, edit tx: Tx, id: Int) -> (List<Satellite>, List<DishRow>) {
+  all_satellites = tx.all<Satellite>("select * from {access.satellites(caller)} order by id")
+  if not all_satellites.any(satellite => satellite.id == id) { fail error.not_found() }
 
-    affected = tx.all<DishRow>("""
-      select site.*, survey.findings
-      from {access.sites(caller)} left join {access.surveys(caller)} on survey.site_id = site.id
-      where site.satellite_id = {id}
-      """)
-    (all_satellites, affected)
-  })
+  affected = tx.all<DishRow>("""
+    select site.*, survey.findings
+    from {access.sites(caller)} left join {access.surveys(caller)} on survey.site_id = site.id
+    where site.satellite_id = {id}
+    """)
+  (all_satellites, affected)
 }

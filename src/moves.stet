@@ -1,0 +1,95 @@
+// The route by which engineers move a site to another satellite.
+import error
+import json { Json }
+import server/db { Tx }
+import server/http
+import server/slots
+import server/verbs { Verbs }
+import ./access { Engineer, Reader, SignedInEngineer }
+import ./move { Move, Refusal }
+import ./network { Satellite, Site }
+import ./plans { DishRow }
+import ./sky { Elevation }
+
+pub fn add_routes(edit router: http.Router<access.Login>) {
+  router.with(plans.route_options, group => group.write("POST /sites/:id/move", move_site))
+}
+
+data Destination is Json { satellite_id: Int, margin: Elevation }
+
+// Judging a move takes plans, which can take longer than a transaction may stand idle. So it's
+// judged from a snapshot, and judged again if any of that has changed by the time it's saved.
+fn move_site(caller: SignedInEngineer, request: http.Request, id: Int, asked: Destination) -> Move {
+  in_turn(() => {
+    loop {
+      facts = db.snapshot(tx => load(caller.caller, edit tx, id, asked.satellite_id))
+      moved = request.compute(() => judge(facts, asked.margin))
+      is_saved = db.transaction(tx => {
+        engineer = access.admit_engineer(caller, edit tx)
+        save_if_unchanged(engineer, edit tx, facts, moved)
+      })
+
+      if is_saved { return moved }
+    }
+  })
+}
+
+// Of two moves that were judged at once, one would have to start again. So they take turns.
+fn in_turn(make: fn() -> Move fails error.Error) -> Move {
+  slots.run_when_free("moves", () => 1, 30s, () => plans.in_turn(make))
+    else fail error.unavailable("Too many moves are being made. Try again soon.")
+}
+
+// All that a move is judged by.
+data Facts {
+  mover: DishRow,
+  from: Satellite,
+  to: Satellite,
+  ahead: List<DishRow>,
+  satellites: List<Satellite>,
+}
+
+fn load(caller: Reader, edit tx: Tx, site_id: Int, satellite_id: Int) -> Facts {
+  site = error.found(tx.find<Site>(access.sites(caller), site_id))
+  (satellites, rows) = plans.load(caller, edit tx, site.satellite_id)
+  to = satellites.find_where(satellite => satellite.id == satellite_id)
+  Facts {
+    mover: rows.first_where(one => one.site.id == site_id)
+      else panic("the site is on its satellite"),
+    from: satellites.first_where(one => one.id == site.satellite_id)
+      else panic("the site's satellite exists"),
+    to: satellites[error.check_field("satellite_id", to, "isn't a satellite's id")],
+    ahead: rows.filter(one => one.site.rank() < site.rank()).sorted_by(one => one.site.id),
+    satellites,
+  }
+}
+
+fn judge(facts: Facts, margin: Elevation) -> Move {
+  (dish, ahead) = (facts.mover.dish(), facts.ahead.map(one => one.dish()))
+  move.make(dish, facts.from, facts.to, ahead, facts.satellites, margin) catch refusal {
+    fail as_error(refusal)
+  }
+}
+
+fn as_error(refusal: Refusal) -> error.Error {
+  match refusal {
+    :already_there => error.conflict("The site uses that satellite now.", code: "already_there")
+    :too_low => error.conflict("That satellite is lower than the margin.", code: "too_low")
+    :needs(:capacity) => error.conflict("That satellite has too little spare.", code: "capacity")
+    :needs(work) => error.conflict("The site needs a {work} for that satellite.", code: "{work}")
+    :over_limit =>
+      error.conflict("The old satellite's spare_kbps would pass its limit.", code: "over_limit")
+    :displaces(site) =>
+      error.conflict("Site {site.id} comes first, and would lose its place.", code: "priority")
+  }
+}
+
+fn save_if_unchanged(engineer: Engineer, edit tx: Tx, facts: Facts, moved: Move) -> Bool {
+  if load(engineer.reader, edit tx, moved.site.id, moved.to.id) != facts { return false }
+
+  satellites = access.satellites_to_edit(engineer)
+  tx.save(access.sites_to_edit(engineer), facts.mover.site, moved.site)
+  tx.save(satellites, facts.from, moved.from)
+  tx.save(satellites, facts.to, moved.to)
+  true
+}
