@@ -11,6 +11,7 @@ import server/scenarios {
   Reply, TestClient, anonymous, as_user, kill, served_routes, set_peer, start, start_command, wait,
 }
 import server/test_db
+import ./matching
 import ./network { Band, Kbps, NeededKbps, Priority, Satellite, Site, Survey }
 import ./order_form { Offer, OrderForm }
 import ./plan { Dish }
@@ -876,6 +877,113 @@ test "a move takes an engineer, a site that exists, and a satellite and a margin
   })
 }
 
+// ## Moves that race or fail
+
+test "when each of four moves is sent twice, all at once, each is made once" {
+  with_server(() => {
+    add_main_and_ku(20_000, List.filled_by(4, at => site_json("Site {at}", needed_kbps: 1000)))
+    answers = tasks.map_index(8, i => try_move(1 + i / 2, 2))
+    for pair in answers.chunks(2) { expect pair.sorted() == ["already_there", "moved"] }
+    expect spares() == [4000, 16_000]
+  })
+}
+
+test "when sites race for too little room, the first in the plan's order get it" {
+  with_server(() => {
+    priorities = ["normal", "high", "normal", "critical"]
+    add_main_and_ku(2500, List.filled_by(4, at => site_json("Site {at}", priorities[at], 1000)))
+    answers = tasks.map_index(4, i => try_move(1 + i, 2))
+    expect answers.map(answer => answer == "moved") == [false, true, false, true]
+    expect spares() == [2000, 500]
+  })
+}
+
+test "a move is judged again if a survey changes before it's saved" {
+  (surveyed_id, bands, code) = each((2, `["c"]`, "part"), (1, `["ku"]`, "priority"))
+  with_server(() => {
+    add_main_and_ku(100, [site_json("Clinic", "critical"), site_json("Store")])
+    _ = admin().put("/sites/1/survey", survey_json(`["c"]`))
+
+    // The survey is saved after the move's snapshot is taken, and before its transaction begins.
+    set_peer("sql", :slow(100ms))
+    (answer, change) = tasks.all(
+      () => try_move(2, 2),
+      () => {
+        wait(300ms)
+        admin().put("/sites/{surveyed_id}/survey", survey_json(bands))
+      },
+    )
+    expect change.status() == 200 and answer == code and spares() == [0, 100]
+  })
+}
+
+test "a move that races a correction carries what the site needed when it moved" {
+  with_server(() => {
+    add_main_and_ku(10_000, List.filled_by(12, at => site_json("Site {at}", needed_kbps: 100)))
+    var carried = List<Int>()
+    set_peer("sql", :slow(100ms))
+    for id in 1..=12 {
+      (answer, corrected) = tasks.all(
+        () => try_move(id, 2),
+        () => {
+          wait(100ms * id)
+          admin().patch("/sites/{id}", `{"needed_kbps": 7}`)
+        },
+      )
+
+      carried.push(if corrected.int_at("satellite_id") == 1 { 7 } else { 100 })
+      expect answer == "moved" and spares() == [carried.sum(), 10_000 - carried.sum()]
+    }
+
+    expect Set.of(carried) == Set.of([7, 100])
+  })
+}
+
+test "whatever fails, a move is saved whole or not at all, and is safe to send again" {
+  set_time_limit(5m)
+  with_server(() => {
+    add_clinic_and_school()
+    replies =
+      simulate(() => tasks.map_index(2, i => admin().post("/sites/{1 + i}/move", move_json(2))))
+
+    // A move whose caller was cut off may still be running, so first read all in one statement.
+    expect test_db.rows("""
+      select spare_kbps + coalesce(sum(needed_kbps), 0)
+      from satellite left join site on satellite_id = satellite.id group by satellite.id
+      """)
+      == [[some("5000")], [some("5000")]]
+
+    wait(2m)
+    has_moved = [1, 2].map(id => admin().get("/sites/{id}").int_at("satellite_id") == 2)
+    carried = 3000 * Int(has_moved[0]) + 2000 * Int(has_moved[1])
+    expect spares() == [carried, 5000 - carried]
+    for at, reply in replies {
+      expect has_moved[at] or reply.end is not :status(200)
+      expect try_move(1 + at, 2) == if has_moved[at] { "already_there" } else { "moved" }
+    }
+
+    expect spares() == [5000, 0]
+  })
+}
+
+test "a move waits in the plans' queue, and changes nothing if it gives up" {
+  with_server(() => {
+    add_clinic_and_school()
+    set_peer("sql", :slow(9s))
+    (_, late) = tasks.all(
+      () => tasks.map_index(2, _ => admin().get(plan_path).status()),
+      () => {
+        wait(100ms)
+        status = admin().post("/sites/1/move", move_json(2)).status()
+        set_peer("sql", :ok)
+        status
+      },
+    )
+
+    expect late == 503 and try_move(1, 2) == "moved"
+  })
+}
+
 // ## Against a copy of what was entered
 // The planner's claims start from the sites and satellites that it's given. This checks that it's
 // given what people last entered, and that its answer is what they get back.
@@ -977,6 +1085,73 @@ test "after any changes, the plan, lists and upgrade are those of the network as
       expect admin().post("/satellites/{failed_id}/upgrade", json.encode(asked)).body
         == json.encode(upgrade.make(island.dishes, island.satellites, failed_id, asked))
     }
+  })
+}
+
+// Makes a move as an engineer would by hand, and returns "moved" or the code of the refusal.
+fn Island.move_by_hand(edit self, site_at: Int, to_at: Int, margin: Elevation) -> Text {
+  (dish, to) = (@dishes[site_at], @satellites[to_at])
+  (from_id, kbps) = (dish.site.satellite_id, dish.site.needed_kbps)
+  from_at = @satellites.find_where(one => one.id == from_id) else panic("none has been removed")
+
+  if to.id == from_id { return "already_there" }
+  if to.elevation < margin { return "too_low" }
+  for need in [matching.Need.visit, :part, :mast] {
+    if matching.assess(dish.survey, to, margin, has_room: true).needs.has(need) { return need.name }
+  }
+
+  if to.spare_kbps < kbps { return "capacity" }
+  if @satellites[from_at].spare_kbps + kbps > 1_000_000_000 { return "over_limit" }
+
+  var after = copy self
+  after.dishes[site_at].site.satellite_id = to.id
+  after.satellites[from_at].spare_kbps += kbps
+  after.satellites[to_at].spare_kbps -= kbps
+
+  next_plan = plan.make(after.dishes, after.satellites, from_id, margin)
+  for turn, entry in plan.make(@dishes, @satellites, from_id, margin).sites {
+    if entry.site == dish.site { break }
+    if entry.outcome is :assigned(_) and next_plan.sites[turn].outcome is :unassigned(_) {
+      return "priority"
+    }
+  }
+
+  self = after
+  "moved"
+}
+
+test "any moves have the same answers and effects as moves by hand" {
+  var rng = random.new(each(0..3))
+  with_server(() => {
+    var island = Island {
+      satellites: List.filled_by(4, _ => enter_satellite(edit rng, none)),
+      dishes: List.filled_by(12, _ => Dish { site: enter_site(edit rng, none), survey: none }),
+    }
+
+    // Half of the sites have open sky, so that they compete for room.
+    for at, edit dish in island.dishes {
+      survey = if at % 2 == 0 {
+        draw_survey(edit rng)
+      } else {
+        samples.survey(draw_bands(edit rng).keys())
+      }
+
+      expect admin().put("/sites/{dish.site.id}/survey", json.encode(survey)).status() == 200
+      dish.survey = survey
+    }
+
+    var answers = Set<Text>()
+    for _ in 0..150 {
+      (site_at, to_at, margin) = (rng.below(12), rng.below(4), draw_angle(edit rng, 8, 1.25))
+      answer = try_move(island.dishes[site_at].site.id, island.satellites[to_at].id, "{margin}")
+      expect answer == island.move_by_hand(site_at, to_at, margin)
+      expect admin().get("/satellites").json_at("items") == json.encode(island.satellites)
+      expect admin().get("/sites").json_at("items")
+        == json.encode(island.dishes.map(dish => dish.site))
+      answers.add(answer)
+    }
+
+    expect answers.has("moved") and answers.has("priority")
   })
 }
 
