@@ -51,21 +51,27 @@ data Facts {
 
 fn load(caller: Reader, edit tx: Tx, site_id: Int, satellite_id: Int) -> Facts {
   site = error.found(tx.find<Site>(access.sites(caller), site_id))
-  (satellites, rows) = plans.load(caller, edit tx, site.satellite_id)
-  to = satellites.find_where(satellite => satellite.id == satellite_id)
-  Facts {
-    mover: rows.first_where(one => one.site.id == site_id)
-      else panic("the site is on its satellite"),
-    from: satellites.first_where(one => one.id == site.satellite_id)
-      else panic("the site's satellite exists"),
-    to: satellites[error.check_field("satellite_id", to, "isn't a satellite's id")],
-    ahead: rows.filter(one => one.site.rank() < site.rank()).sorted_by(one => one.site.id),
-    satellites,
-  }
+  var (satellites, rows) = plans.load(caller, edit tx, site.satellite_id)
+  to = error.check_field(
+    "satellite_id",
+    with_id(satellites, satellite_id),
+    "isn't a satellite's id",
+  )
+  from = with_id(satellites, site.satellite_id) else panic("a site's satellite exists")
+  mover = rows.first_where(row => row.site == site) else panic("the site uses that satellite")
+
+  // The surveys are too large to copy. They're sorted so that two loads can be compared.
+  rows.retain(row => row.site.rank() < site.rank())
+  rows.sort_by(row => row.site.rank())
+  Facts { mover, from, to, ahead: rows, satellites }
+}
+
+fn with_id(satellites: [Satellite], id: Int) -> Satellite? {
+  satellites.first_where(satellite => satellite.id == id)
 }
 
 fn judge(facts: Facts, margin: Elevation) -> Move {
-  (dish, ahead) = (facts.mover.dish(), facts.ahead.map(one => one.dish()))
+  (dish, ahead) = (facts.mover.dish(), facts.ahead.map(row => row.dish()))
   move.make(dish, facts.from, facts.to, ahead, facts.satellites, margin) catch refusal {
     fail as_error(refusal)
   }

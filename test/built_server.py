@@ -50,6 +50,13 @@ def timed_upgrade(offers, limit):
     return upgrade
 
 
+def timed_move(site_id, satellite_id, status=200):
+    began = time.monotonic()
+    reply = call("POST", f"/sites/{site_id}/move", {"satellite_id": satellite_id, "margin": MARGIN}, status)
+    print(f"a move took {time.monotonic() - began:.1f} s, and got {status}")
+    return reply
+
+
 def with_server(script):
     server = subprocess.Popen([os.environ["PROGRAM"]], env={**os.environ, "ADMIN_TOKEN": TOKEN})
     try:
