@@ -2,7 +2,7 @@
 import json { Json }
 import ./matching { Need }
 import ./network { Kbps, Satellite, Site }
-import ./plan { Dish }
+import ./plan { Dish, Plan }
 import ./sky { Elevation }
 
 // The site and both satellites, as they are afterwards.
@@ -22,6 +22,34 @@ pub fn make(
 ) -> Move {
   require plan.has_distinct_ids(satellites) and satellites.has(from) and satellites.has(to)
   require from.id == dish.site.satellite_id
+
+  // The site's bandwidth goes from one satellite's spare to the other's, and nothing else changes.
+  claim if succeeds { is_carried_over(result, dish.site, from, to) }
+  claim if succeeds {
+    total_spare(result.applied_to(satellites)) == total_spare(satellites)
+  }
+
+  // No dish is turned toward a satellite that it can't see, or has no band for.
+  claim if succeeds { matching.is_workable(dish.survey, to, margin) }
+
+  // No site ahead loses its place.
+  claim if succeeds and plan.make(ahead, satellites, from.id, margin) returns today {
+    keeps_every_place(today, plan.make(ahead, result.applied_to(satellites), from.id, margin))
+  }
+
+  // A move gets the first refusal that applies. If none does, it's made unless a site ahead would
+  // really lose its place.
+  claim match first_refusal(dish, from, to, margin) {
+    some(expected) => fails Refusal(given) and given == expected
+    none => succeeds or fails Refusal.displaces(_)
+  }
+
+  claim if fails Refusal.displaces(_) and judged_alone(dish, from, to, margin) returns refused {
+    not keeps_every_place(
+      plan.make(ahead, satellites, from.id, margin),
+      plan.make(ahead, refused.applied_to(satellites), from.id, margin),
+    )
+  }
 
   moved = judged_alone(dish, from, to, margin)
   if first_displaced(moved, ahead, satellites, margin) is some(site) {
@@ -54,6 +82,15 @@ fn first_displaced(
   satellites: [Satellite],
   margin: Elevation,
 ) -> Site? {
+  require plan.has_distinct_ids(satellites)
+
+  claim if plan.make(ahead, satellites, moved.from.id, margin) returns today {
+    (result is none) == keeps_every_place(
+      today,
+      plan.make(ahead, moved.applied_to(satellites), moved.from.id, margin),
+    )
+  }
+
   after = plan.make(ahead, moved.applied_to(satellites), moved.from.id, margin).sites
 
   // A plan can take seconds, so today's is only made if it could matter.
@@ -74,4 +111,34 @@ fn Move.applied_to(self, satellites: [Satellite]) -> List<Satellite> {
   } else {
     one
   })
+}
+
+// ## The terms that the claims use
+
+spec fn is_carried_over(moved: Move, site: Site, from: Satellite, to: Satellite) -> Bool {
+  moved.site == Site { ..site, satellite_id: to.id }
+    and moved.from.spare_kbps == from.spare_kbps + site.needed_kbps
+    and moved.to.spare_kbps == to.spare_kbps - site.needed_kbps
+    and identical(moved.from, Satellite { ..from, spare_kbps: moved.from.spare_kbps })
+    and identical(moved.to, Satellite { ..to, spare_kbps: moved.to.spare_kbps })
+}
+
+spec fn total_spare(satellites: [Satellite]) -> Int { satellites.sum(one => one.spare_kbps) }
+
+spec fn keeps_every_place(today: Plan, after: Plan) -> Bool {
+  today.sites.size == after.sites.size and every turn, entry in today.sites {
+    after.sites[turn].site == entry.site
+      and (entry.outcome is :unassigned(_) or after.sites[turn].outcome is :assigned(_))
+  }
+}
+
+spec fn first_refusal(dish: Dish, from: Satellite, to: Satellite, margin: Elevation) -> Refusal? {
+  if dish.site.satellite_id == to.id { return :already_there }
+  if to.elevation < margin { return :too_low }
+  if matching.calls_for(:visit, dish.survey, to, margin) { return :needs(:visit) }
+  if matching.calls_for(:part, dish.survey, to, margin) { return :needs(:part) }
+  if matching.calls_for(:mast, dish.survey, to, margin) { return :needs(:mast) }
+  if to.spare_kbps < dish.site.needed_kbps { return :needs(:capacity) }
+  if from.spare_kbps + dish.site.needed_kbps > 1_000_000_000 { return :over_limit }
+  none
 }

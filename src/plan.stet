@@ -63,6 +63,10 @@ pub fn make(dishes: [Dish], satellites: [Satellite], failed_id: Int, margin: Ele
     every earlier in 0..later { may_precede(result.sites[earlier].site, entry.site) }
   }
 
+  // That order doesn't depend on the satellites.
+  claim result.sites.map(entry => entry.site)
+    == affected_by_priority(dishes, failed_id).map(dish => dish.site)
+
   // A site is only turned away if it has no room beside the sites ahead of it.
   claim every turn, entry in result.sites {
     if entry.outcome is :unassigned(_) {
