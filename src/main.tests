@@ -917,6 +917,25 @@ test "a move is judged again if a survey changes before it's saved" {
   })
 }
 
+test "a move whose facts keep changing gives up after a minute, and changes nothing" {
+  with_server(() => {
+    add_clinic_and_school()
+    set_peer("sql", :slow(500ms))
+    until = Clock.now() + 70s
+    (reply, _) = tasks.all(
+      () => admin().post("/sites/2/move", move_json(2)),
+      () => {
+        while Clock.now() < until {
+          _ = admin().patch("/sites/1", site_json("Clinic {Clock.now()}", "critical"))
+        }
+      },
+    )
+
+    expect reply.status() == 503 and spares() == [0, 5000]
+    expect try_move(2, 2) == "moved"
+  })
+}
+
 test "a move that races a correction carries what the site needed when it moved" {
   with_server(() => {
     add_main_and_ku(10_000, List.filled_by(12, at => site_json("Site {at}", needed_kbps: 100)))
