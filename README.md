@@ -1,6 +1,6 @@
 # Backup satellites for villages
 
-An HTTP service on Postgres that plans for the day an island's main satellite fails. Installers record each dish's bands and horizon, and engineers enter satellites and say what each site needs. The plan gives every affected site another satellite or a reason, with priority sites first, and an upgrade prices what to build and buy to serve more of them. NOTES.md has the open questions and the finer rules.
+An HTTP service on Postgres that plans for the day an island's main satellite fails. Installers record each dish's bands and horizon, and engineers enter satellites and say what each site needs. The plan gives every affected site another satellite or a reason, with priority sites first, and an upgrade prices what to build and buy to serve more of them. A move sends one site to its new satellite. NOTES.md has the open questions and the finer rules.
 
 ## Running it
 
@@ -31,7 +31,9 @@ To price the work:
     api /satellites/1/upgrade --json '{"margin": 5, "cover": "normal", "part_cost": 300,
       "mast_cost": 1000, "max_short_by": 10, "offers": [{"satellite_id": 2, "price": 400, "max_mbps": 10}]}'
 
-That lists one job, a mast at the clinic that gains 2.50 degrees, for 1000.
+That lists one job, a mast at the clinic that gains 2.50 degrees, for 1000. Or, to move the clinic as it stands:
+
+    api /sites/1/move --json '{"satellite_id": 2, "margin": 2}'
 
 ## Routes
 
@@ -46,6 +48,7 @@ Each takes a bearer token, apart from `GET /healthz`. An engineer may do all tha
 | `GET /satellites`, `/satellites/:id`, `/sites`, `/sites/:id` | installer | Lists come in pages. Pass a page's `next` as `?after=` |
 | `POST /satellites`, `PATCH`, `DELETE /satellites/:id` | engineer | `name`, `bands`, `azimuth`, `elevation`, `spare_kbps` |
 | `POST /sites`, `PATCH`, `DELETE /sites/:id` | engineer | `name`, `satellite_id` (the one it uses now), `priority`, `needed_kbps` |
+| `POST /sites/:id/move` | engineer | Sends the site to another satellite, as described below |
 | `GET /accounts` | admin | Pages of the open accounts: `id`, `name`, `role` and `has_token`, which says whether one has been issued |
 | `POST /accounts` | admin | `name` and `role`, which is `installer`, `engineer` or `admin` |
 | `POST /accounts/:id/token` | admin | Issues the account's token, and ends its last one |
@@ -59,6 +62,24 @@ Each takes a bearer token, apart from `GET /healthz`. An engineer may do all tha
 - A prospect lists `capacity` if the site wouldn't fit on that satellite beside the assigned sites ahead of it, even with those moved among the satellites that work for them. Later sites don't count.
 - A prospect that doesn't list `capacity` is a promise. Do its work and change nothing else, and the next plan assigns the site.
 - The search for room is exact if all sites need the same bandwidth, and for a plan's first 10 sites on up to 4 alternatives. Beyond that limit it may miss a tight fit, or one that takes hundreds of moves. It then lists `capacity` or turns a site away, but never breaks a promise.
+
+## Moves
+
+A request needs `satellite_id`, which needn't be the one that the plan shows, and `margin`. The site's `needed_kbps` comes off that satellite's `spare_kbps`, and is added to the old one's. The answer has `site`, `from` and `to`, as they are afterwards. `PATCH` and `DELETE` of a site are for correcting records, and change no satellite.
+
+A move that isn't allowed changes nothing, and gets 409 with the first `code` that applies:
+
+| Code | Why |
+|-|-|
+| `already_there` | The site uses that satellite now |
+| `too_low` | The satellite is lower than the margin |
+| `visit`, `part`, `mast` | The site needs that for the satellite |
+| `capacity` | The satellite's `spare_kbps` is less than the site needs |
+| `over_limit` | The old satellite's `spare_kbps` would pass 1,000,000,000 |
+| `priority` | The old satellite's plan, at that margin, assigns a site ahead of this one, and wouldn't after the move. The message gives its id |
+
+- Within the search's limit, the moves that a plan shows can be made in any order. Beyond it, one of them may get `priority` because the next plan would miss a tight fit. Move the site ahead first.
+- Moves take turns, and wait in the plans' queue. One is judged again if its site, a site ahead or a satellite changes meanwhile. If that goes on for a minute, it gets 503.
 
 ## Upgrades
 
@@ -112,6 +133,11 @@ Proved of an upgrade, at any size:
 
 An upgrade that listed nothing would meet all of those, so how good it is is only tested.
 
+Proved of a move, at any size:
+- Its answer has the site on the new satellite, with exactly its bandwidth taken from that one's spare capacity and added to the old one's, and nothing else changed. So the satellites' total stays the same.
+- The new satellite shares a band with the dish, and clears the recorded horizon by the margin.
+- It gets the first refusal that applies. If none up to `over_limit` does, it's allowed exactly when a plan of the sites ahead still assigns each one that it did. Picking those sites out, and which one the message names, is only tested.
+
 Those proofs start from the rows once they're loaded, and stop before the JSON. They're about an answer that's returned, and don't rule out a panic or a timeout, which fails the request.
 
 Proved of the server: every route but `GET /healthz` is set up to require a token.
@@ -122,7 +148,8 @@ Only tested:
 - That an upgrade serves the right sites at the least cost within its limit, against trying every way. At 80 sites on 3 alternatives, its cost is compared with the exact least for the sites that it serves.
 - That sites that aren't wanted have no say in an upgrade, that a site has at most one job and ends up on a satellite that it couldn't use before, the order of the lists, and `dark` and `displaced`.
 - Saving and loading the data, and the JSON. After random changes through the routes, the server's plans, lists and upgrades have to equal those made from a copy of what was entered.
+- That a move is saved whole or not at all, and only once, through races, crashes and lost replies. Random moves through the route have to match making them by hand, and on small islands a plan's moves are made in random orders.
 - Checking a token, that one changes nothing once it's replaced or its account is closed, listing and closing accounts, what each role may do, requests that race, and the queue for plans.
-- Size. At the quotas (2,000 sites, 720 arcs each and 50 satellites) a script works the main rules out again from the built server's replies. There a plan was measured at 1 to 3 seconds, and the server at about 400 MB. Another script times plans on islands that are made to draw the search out, and the slowest took 3 to 6 seconds. An upgrade at the quotas took 2 to 13 seconds, and the server 560 MB with two at once. A script enters one and compares the plans. On the slowest islands one took 20 seconds, in slow/crowded_upgrades.py, which the gate doesn't run.
+- Size. At the quotas (2,000 sites, 720 arcs each and 50 satellites) a script works the main rules out again from the built server's replies. There a plan was measured at 1 to 3 seconds, and the server at about 400 MB. Another script times plans on islands that are made to draw the search out, and the slowest took 3 to 6 seconds. An upgrade at the quotas took 2 to 13 seconds, and the server 560 MB with two at once. A script enters one and compares the plans. On the slowest islands one took 20 seconds, in slow/crowded_upgrades.py, which the gate doesn't run. A move at the quotas took 1 to 3 seconds, and up to 14 on the slowest islands, since it may make two plans.
 
 Ranges, unique names and references are checked at run time, as data comes in.
