@@ -112,23 +112,28 @@ An upgrade may do one job at each wanted site, and buy whole Mbps, of 1,000 kbps
 
 ## What's proved, and what's tested
 
+An alternative is any satellite but the failed one that's at least as high as the margin. The sites ahead of a site are those before it in the plan.
+
 Proved of the planner, for any sites, surveys, satellites and margin that it's given:
 - An assigned satellite isn't the failed one, shares a band with the dish, and clears the recorded horizon by the margin, including arcs that span north.
 - No satellite is assigned more than its spare capacity, and the totals that are shown are true.
 - Every affected site appears exactly once, with an assignment or at least one need.
 - Sites are in order of priority, and then of id. One is only left unassigned if no satellite that works for it has room beside the sites ahead of it, where the plan puts them.
 - Adding, changing or removing the sites after a site in that order never changes whether it's assigned, or its needs and prospects if it isn't. It may change which satellite it gets.
-- An unassigned site has exactly one prospect for each alternative, and no others. They're in the order that NOTES.md gives, and the site's `needs` are the first one's. No other prospect takes just a part of those needs, or the same needs with a lower mast.
+- An unassigned site has exactly one prospect for each alternative, and no others. They're in the order that NOTES.md gives, and the site's `needs` are the first one's. No other prospect takes only some of those needs, or the same needs with a lower mast.
 - A prospect lists a visit, a part or a mast exactly when the site needs that for the satellite. It has `short_by` just when it lists a mast, and that's exactly how far the horizon has to drop.
 - If a prospect doesn't list capacity, there's a way to fit the site on that satellite, and every assigned site ahead of it on one that works for it.
 - If a prospect doesn't list capacity, the site is assigned once it has any survey by which that satellite works, given the same satellites, margin and sites ahead of it.
-- If a prospect of the plan's last site lists capacity, the satellite has no room beside the sites ahead, where the plan puts them. Since later sites have no say, that's so for any site, in a plan without the sites after it. That moving the sites ahead wouldn't help is only tested.
+- If a prospect lists capacity, the satellite has no room beside the sites ahead, as they're placed in a plan that ends at this site.
 - Each list of work has exactly the sites with that need, once each and in the plan's order, with the first prospect's satellite and `short_by`. So a visit, a part or a mast that's listed is really needed for that satellite, and `short_by` is exact there too.
 
+It isn't proved that rearranging the sites ahead wouldn't make room. Beyond the search's limit it sometimes would, so a priority site that could fit may be turned away while a later one is assigned.
+
 Proved of an upgrade, at any size:
-- Its `plan` is the planner's for the surveys and satellites with exactly its jobs and purchases applied, so all of the above holds of it.
-- Each job is at a wanted site, for an alternative whose direction the site has recorded. It's just the part, mast or both that are needed, within `max_short_by` and at the stated prices, and the satellite works afterwards.
-- Each purchase is on a different alternative, within its offer and the limit on `spare_kbps`, and at the offer's price. `cost` is the total.
+- Its `plan` is the planner's for the surveys and satellites with exactly its jobs and purchases applied, so all of the above holds of it. That counts on no site having two jobs, which is only tested.
+- Each job is at a wanted site, for an alternative whose direction the site has recorded. It's just the part, mast or both that are needed, within `max_short_by` and at the stated prices, and the satellite works afterwards. That it's needed and within reach is checked on every call, and the request fails if not.
+- Each purchase is on a different alternative, at the offer's price. That it's within the offer and the limit on `spare_kbps` is checked in the same way.
+- `cost` is the total of the jobs and purchases.
 - Each job's site is assigned in `plan`. If anything is listed, `plan` gains a wanted site, and loses none ahead of that one. These two are checked on every call, and if either fails, nothing is listed.
 
 An upgrade that listed nothing would meet all of those, so how good it is is only tested.
@@ -136,9 +141,12 @@ An upgrade that listed nothing would meet all of those, so how good it is is onl
 Proved of a move, at any size:
 - Its answer has the site on the new satellite, with exactly its bandwidth taken from that one's spare capacity and added to the old one's, and nothing else changed. So the satellites' total stays the same.
 - The new satellite shares a band with the dish, and clears the recorded horizon by the margin.
-- It gets the first refusal that applies. If none up to `over_limit` does, it's allowed exactly when a plan of the sites ahead still assigns each one that it did. Picking those sites out, and which one the message names, is only tested.
+- Of the codes up to `over_limit`, it gets the first that applies. If none does, it's either made or gets `priority`.
+- It then gets `priority` exactly when a site ahead would lose its place in the old satellite's plan. Only comparing the two plans is proved. Picking out the sites ahead, giving the second plan the new spare capacities, and naming the site are only tested.
 
-Those proofs start from the rows once they're loaded, and stop before the JSON. They're about an answer that's returned, and don't rule out a panic or a timeout, which fails the request.
+Nothing is proved about the sites after the one that moves. Beyond the search's limit, even a move that the plan shows may cost one of them its place, as REVIEWS.md describes.
+
+All of those proofs start from the rows once they're loaded, and stop before the JSON. They're about an answer that's returned, and don't rule out a panic or a timeout, which fails the request.
 
 Proved of the server: every route but `GET /healthz` is set up to require a token.
 
@@ -146,7 +154,7 @@ Only tested:
 - That the search for room misses nothing within its limit, for assignments and for prospects. It's compared with trying every way on small networks, and with exact models on large ones of one bandwidth. What it proposes is checked on every call, so the rules above hold regardless.
 - That the search misses little beyond its limit. On drawn islands it has to serve a set number of sites, and list capacity for no more than a set number of prospects.
 - That an upgrade serves the right sites at the least cost within its limit, against trying every way. At 80 sites on 3 alternatives, its cost is compared with the exact least for the sites that it serves.
-- That sites that aren't wanted have no say in an upgrade, that a site has at most one job and ends up on a satellite that it couldn't use before, the order of the lists, and `dark` and `displaced`.
+- That sites that aren't wanted have no say in an upgrade, that a job's site ends up on a satellite that it couldn't use before, the order of the lists, and `dark` and `displaced`.
 - Saving and loading the data, and the JSON. After random changes through the routes, the server's plans, lists and upgrades have to equal those made from a copy of what was entered.
 - That a move is saved whole or not at all, and only once, through races, crashes and lost replies. Random moves through the route have to match making them by hand, and on small islands a plan's moves are made in random orders.
 - Checking a token, that one changes nothing once it's replaced or its account is closed, listing and closing accounts, what each role may do, requests that race, and the queue for plans.
