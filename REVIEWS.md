@@ -33,3 +33,48 @@ README.md or NOTES.md names each of these gaps, so they aren't counted as bugs.
 - Odd names, numbers, ids, page markers and bodies. Nothing panicked or got 500. Two refusals are only less helpful than the rest: renaming to a taken name gets 409 with no `name_taken` code, and a NUL in a name gets 400 with no field.
 - Strangers and each role, and a token that's replaced or closed while a move's body is arriving.
 - 6,000 moves, edits and plans from 32 callers at once, and killing the server three times during moves. Each satellite's spare plus its sites' bandwidth stayed the same.
+
+## 2027-01-08, at 8208b8a
+
+A second review, of what the first didn't try. One more bug, and four more gaps. All were seen through the running server. The cases have the same defaults as above.
+
+### Bug: a plan misses a fit that isn't tight, and turns a critical site away beside an empty satellite
+
+**Input.** C, Ku and Ka each have the one band that they're named for, and 60,000, 45,000 and 25,000 spare. Enter them in that order, and then these critical sites:
+
+| Sites | kbps each | Bands |
+|-|-|-|
+| Hospital | 50,000 | `c`, `ku` |
+| 20 east villages | 1,000 | `ku`, `ka` |
+| 35 west villages | 1,000 | `c`, `ku` |
+| Clinic | 1,000 | `c` |
+
+Ask for Main's plan.
+
+**The right answer.** All 57 are assigned. Hospital and Clinic fit on C, the west villages on Ku and the east ones on Ka, which leaves at least 15% of every satellite free. Made by hand, those 57 moves all get 200. README.md warns that a site that could fit may be turned away beyond 10 sites, but says that what's missed is "a tight fit, or one that takes hundreds of moves". This is neither. From the plan's own places it takes two moves: an east village to Ka, and a west one to Ku.
+
+**What it did.** The plan fills C and Ku, puts nothing on Ka, and says that Clinic needs `capacity`. So does the list of work. It follows that:
+
+- An upgrade orders a part for Clinic, or buys 1 Mbps on C if that's cheaper, though nothing is needed.
+- Add a normal Store that needs 25,000 and has `ka`. The plan assigns it, and its move gets 200. After the plan's other moves, Clinic's gets 409 `capacity`, with no room left on any alternative. That breaks rule 5.
+
+Take `ku` out of Hospital's survey, and Clinic is assigned, and Store's move gets 409 `priority`. Yet Hospital is too large for Ku, so that band should make no difference.
+
+Unlike the first review's bug, this takes no earlier moves. The island was made by hand, and drawn ones seldom do it. Of islands of 30 to 200 sites that were drawn around a known fit, plans missed it on none of 1,971 that left 10% or 15% of every satellite free, and on 3 of 1,029 that left 5%. On one of those three, the upgrade bought 30 Mbps.
+
+### For the owner to decide
+
+Each follows from a rule in README.md or NOTES.md, so they aren't counted as bugs.
+
+1. **Should closing an admin's account end the tokens that they issued?** The admin `deputy` issues a token for account 1, and keeps it. Close `deputy`, and start the server with a new `ADMIN_TOKEN`. The kept token still lists accounts and deletes sites. The list has only account 1, and its `has_token` is the only sign there.
+2. **Should a correction be able to leave a satellite with room that it never had?** A has 2,000 spare and B 5,000. Clinic needs 2,000, and moves to A. Change its `needed_kbps` to 5,000, and move it to B. A now has 5,000 spare. The plan assigns a School of 5,000 to it, and that move gets 200.
+3. **Should there be a way to enter a purchase without overwriting a move?** Ku has 3,000 spare. A critical Clinic needs 3,000, a high School 1,000 and a normal Store 3,000. An upgrade that covers `high` buys 1 Mbps, and shows Ku with 4,000. One engineer moves Clinic to Ku, and another then enters that 4,000. School's and Store's moves get 200, which puts 7,000 on room for 4,000. `PATCH` can only set the figure, and ignores `If-Match`, so reading it again first only narrows the window.
+4. **Should a failed satellite be offered as a backup?** Ku and Ka (band `ka`) have 2,000 spare each. Main fails, and a Clinic of 2,000 moves to Ku. Ku's plan now assigns Clinic to Main, on the room that the move gave back, and Ku's upgrade costs 0. While Main is down, Clinic's only real backup takes a part for Ka.
+
+### What else was tried, and found right
+
+- Upgrades on 385 islands of 80 to 2,000 sites of one bandwidth, on up to 10 alternatives, against an exact model. All served just the right sites. All cost within 3% of the least, but for two of 2,000 sites, at 5% and 7%.
+- Upgrades on 389 islands of mixed bandwidths, 249 of them asked again with no masts or one offer fewer. The narrower request did better on four, once by 3,400 against 4,200 for the same sites. One island of 2,000 sites spent 1% of its cost on Mbps that its plan doesn't use. README.md allows both.
+- At the quotas: the highest prices, a part and a mast at every site, a plan with 98,000 prospects, callers that stop reading, and upgrades that are abandoned. None held up the next plan or move. On the slowest islands, with 720 arcs at each site, four upgrades at once took at most 32 seconds with the wait.
+- 8,000 moves through two servers on one database, with its connections cut 32 times. Each satellite's spare plus its sites' bandwidth stayed the same, and the moves that were cut got 503.
+- Up to 32 callers entering sites past the quota, and then surveys. Paging while sites are removed, and `PATCH` with null, unknown, repeated or too precise fields.
