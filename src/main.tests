@@ -102,6 +102,39 @@ test "a token that's issued for account 1 works beside the setting's" {
   })
 }
 
+test "nobody is issued a token for account 1" {
+  with_server(() => {
+    deputy = add_person("deputy", :admin)
+    rows = every_row()
+    for caller in [deputy, admin()] {
+      reply = caller.post("/accounts/1/token", "")
+      expect reply.status() == 409 and reply.text_at("code") == "first_account"
+    }
+
+    expect anonymous().post("/accounts/1/token", "").status() == 401
+    expect every_row() == rows
+  })
+}
+
+test "a token that an older build issued for account 1 is ended, and other tokens aren't" {
+  issued: Sql = """
+    update account set token_hash = sha256('the token that was kept') where id = 1;
+    insert into account (name, role, token_hash)
+    values ('deputy', 'admin', sha256('the token of the deputy'))
+    """
+  test_db.run(main, database.Migrations.steps[..5], inserts: [issued], () => {
+    kept = with_token("kept", "the token that was kept")
+    expect kept.get("/accounts").status() == 401
+    expect kept.post("/satellites", satellite_json("East")).status() == 401
+
+    for caller in [with_token("deputy", "the token of the deputy"), admin()] {
+      page = caller.get("/accounts")
+      expect page.json_at("items.0.has_token") == "false"
+      expect page.json_at("items.1.has_token") == "true"
+    }
+  })
+}
+
 test "an admin whose token is replaced can't get another by a request that they'd already begun" {
   with_server(() => {
     mal = add_person("mal", :admin)
