@@ -228,6 +228,31 @@ test "an admin may close their own account, and the accounts that they added sta
   })
 }
 
+test "once every account that can be closed is, no token that was ever issued works" {
+  var rng = random.new(each(0..3))
+  with_server(() => {
+    var holders: List<TestClient> = [admin()]
+    for step in 0..40 {
+      caller = holders[rng.below(holders.size)]
+      account = json.object().put("name", "person {step}").put("role", Role.all[rng.below(3)])
+      _ = caller.post("/accounts", account.finish())
+
+      reply = caller.post("/accounts/{1 + rng.below(holders.size + 1)}/token", "")
+      if reply.status() == 201 {
+        holders.push(with_token("holder {step}", reply.text_at("token")))
+      }
+    }
+
+    page = admin().get("/accounts")
+    for at in 0..page.int_at("items.size") {
+      _ = admin().delete("/accounts/{page.int_at("items.{at}.id")}")
+    }
+
+    expect holders.size > 1 and admin().get("/sites").status() == 200
+    for holder in holders[1..] { expect holder.get("/sites").status() == 401 }
+  })
+}
+
 test "when two admins close each other's accounts at once, one is left" {
   with_server(() => {
     rivals = [add_person("ada", :admin), add_person("mal", :admin)]
