@@ -17,7 +17,7 @@
 9. Only engineers change satellites, priorities and bandwidths, only admins see or close accounts, and strangers see nothing.
 10. Once a token has been replaced, it changes nothing, even by a request that had already begun.
 11. Once an account is closed, its token sees nothing by a new request, and changes nothing, even by a request that had already begun.
-12. Account 1 is never closed, so there's always a way in.
+12. Account 1 is never closed, so there's always a way in. Nothing but `ADMIN_TOKEN` signs in as it.
 13. No list of accounts shows a token or its hash.
 14. At any size, once exactly an upgrade's jobs and purchases are entered, the plan at that margin equals its `plan`. Asking for an upgrade saves nothing.
 15. An upgrade stays within the offers, the limit on `spare_kbps` and `max_short_by`, never counts on unrecorded sky, and its costs add up.

@@ -51,10 +51,10 @@ Each takes a bearer token, apart from `GET /healthz`. An engineer may do all tha
 | `POST /sites/:id/move` | engineer | Sends the site to another satellite, as described below |
 | `GET /accounts` | admin | Pages of the open accounts: `id`, `name`, `role` and `has_token`, which says whether one has been issued |
 | `POST /accounts` | admin | `name` and `role`, which is `installer`, `engineer` or `admin` |
-| `POST /accounts/:id/token` | admin | Issues the account's token, and ends its last one |
+| `POST /accounts/:id/token` | admin | Issues the account's token, and ends its last one. Account 1 gets 409 `first_account` |
 | `DELETE /accounts/:id` | admin | Closes the account, and ends its token. Account 1 gets 409 |
 
-- `ADMIN_TOKEN` signs in as account 1, and only ends when the setting is changed. It doesn't count as issued. A token that's issued for account 1 works beside it, and only ends when another is issued.
+- `ADMIN_TOKEN` is the only way into account 1, and only ends when the setting is changed. It doesn't count as issued, so that account's `has_token` is always false. A token that an older build issued for it gets 401.
 - Bands are `l`, `s`, `c`, `x`, `ku` and `ka`. Priorities are `critical`, `high` and `normal`.
 - Angles are degrees, with up to two decimal places. Azimuths run from 0 to 360, clockwise from true north, and elevations from 0 to 90.
 - A horizon is a list of arcs, each running clockwise from `from` to `to`. Record open sky too, with an elevation of 0, since a direction that's left out takes a visit.
@@ -157,7 +157,7 @@ Only tested:
 - That sites that aren't wanted have no say in an upgrade, that a job's site ends up on a satellite that it couldn't use before, the order of the lists, and `dark` and `displaced`.
 - Saving and loading the data, and the JSON. After random changes through the routes, the server's plans, lists and upgrades have to equal those made from a copy of what was entered.
 - That a move is saved whole or not at all, and only once, through races, crashes and lost replies. Random moves through the route have to match making them by hand, and on small islands a plan's moves are made in random orders.
-- Checking a token, that one changes nothing once it's replaced or its account is closed, listing and closing accounts, what each role may do, requests that race, and the queue for plans.
+- Checking a token, that one changes nothing once it's replaced or its account is closed, that only `ADMIN_TOKEN` signs in as account 1, listing and closing accounts, what each role may do, requests that race, and the queue for plans.
 - Size. At the quotas (2,000 sites, 720 arcs each and 50 satellites) a script works the main rules out again from the built server's replies. There a plan was measured at 1 to 3 seconds, and the server at about 400 MB. Another script times plans on islands that are made to draw the search out, and the slowest took 3 to 6 seconds. An upgrade at the quotas took 2 to 13 seconds, and the server 560 MB with two at once. A script enters one and compares the plans. On the slowest islands one took 20 seconds, in slow/crowded_upgrades.py, which the gate doesn't run. A move at the quotas took 1 to 3 seconds, and up to 14 on the slowest islands, since it may make two plans.
 
 Ranges, unique names and references are checked at run time, as data comes in.

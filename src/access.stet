@@ -71,7 +71,7 @@ fn hold_token(edit tx: Tx, caller: Reader) {
   }
 }
 
-// The first migration adds this account, which is an admin.
+// The first migration adds this account, which is an admin. The table refuses a token for it.
 pub const admin_id = 1
 
 data TokenOwner is Row { id: Int, role: Role }

@@ -53,5 +53,15 @@ pub Migrations is db.Schema {
           findings jsonb not null)
         """,
     ),
+    // Account 1 can't be closed, so a token for it would outlast the admin who asked for it.
+    db.step(
+      "forbid_first_account_token",
+      """
+        lock table account;
+        update account set token_hash = null where id = 1;
+        alter table account add constraint first_account_has_no_token
+          check (id <> 1 or token_hash is null)
+        """,
+    ),
   ]
 }

@@ -93,15 +93,6 @@ test "only admins hand out tokens, and a new token ends the last one" {
   })
 }
 
-test "a token that's issued for account 1 works beside the setting's" {
-  with_server(() => {
-    issued = with_token("second", admin().post("/accounts/1/token", "").text_at("token"))
-    expect issued.post("/satellites", satellite_json("East")).status() == 201
-    expect admin().post("/accounts/1/token", "").status() == 201
-    expect issued.get("/satellites").status() == 401
-  })
-}
-
 test "nobody is issued a token for account 1" {
   with_server(() => {
     deputy = add_person("deputy", :admin)
@@ -163,7 +154,7 @@ test "an admin sees each account, and whether it has been issued a token" {
     expect gateway.get("/accounts").status() == 403
 
     _ = admin().post("/accounts/1/token", "")
-    expect admin().get("/accounts").json_at("items.0") == first.replace("false", "true")
+    expect admin().get("/accounts").json_at("items.0") == first
   })
 }
 
