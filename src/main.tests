@@ -777,9 +777,7 @@ fn spares() -> List<Int> {
 fn add_main_and_ku(spare_kbps: Int, sites: [Text]) {
   _ = add("/satellites", satellite_json("Main", azimuth: "0", spare_kbps: 0))
   _ = add("/satellites", satellite_json("Ku", azimuth: "0", spare_kbps: spare_kbps))
-  for site in sites {
-    expect admin().put("/sites/{add("/sites", site)}/survey", survey_json()).status() == 200
-  }
+  for site in sites { _ = add_surveyed(site) }
 }
 
 fn add_clinic_and_school() {
@@ -923,6 +921,66 @@ test "a move takes an engineer, a site that exists, and a satellite and a margin
 
     expect every_row() == rows
     expect eve.post("/sites/1/move", move_json(2)).status() == 200
+  })
+}
+
+// ## Following a plan
+
+fn add_surveyed(site: Str, bands: Str = `["ku"]`) -> Int {
+  id = add("/sites", site)
+  expect admin().put("/sites/{id}/survey", survey_json(bands)).status() == 200
+  id
+}
+
+// The critical sites need 3,000 and then 5,000 each, and Store comes last. Returns Store's id.
+fn add_sites_of_two_sizes(spare_kbps: [Int], small: Int, large: Int) -> Int {
+  _ = add("/satellites", satellite_json("Main", azimuth: "0", spare_kbps: 0))
+  for at, name in ["P", "Q", "R", "T"] {
+    _ = add("/satellites", satellite_json(name, azimuth: "0", spare_kbps: spare_kbps[at]))
+  }
+
+  for id in 1..=small + large {
+    _ = add_surveyed(site_json("Site {id}", "critical", if id <= small { 3000 } else { 5000 }))
+  }
+
+  add_surveyed(site_json("Store"))
+}
+
+// For each site in Main's plan, "assigned" or its needs.
+fn outcomes() -> List<Text> {
+  reply = admin().get(plan_path)
+  List.filled_by(reply.int_at("sites.size"), at => {
+    status = reply.text_at("sites.{at}.outcome.status")
+    if status == "assigned" { status } else { reply.json_at("sites.{at}.outcome.needs") }
+  })
+}
+
+const needs_capacity: Str = `["capacity"]`
+
+test "after a plan's first moves, the room that's left is kept for its other critical sites" {
+  var rng = random.new(each(0..2))
+  with_server(() => {
+    store = add_sites_of_two_sizes([36_000, 23_000, 8000, 10_000], small: 14, large: 7)
+    expect try_move(1, 3) == "moved" and try_move(2, 4) == "moved"
+    expect outcomes() == List<Text>.filled(19, "assigned") + [needs_capacity]
+    expect_refused("priority", store, 2)
+
+    shown = admin().get(plan_path)
+    var turns = List.filled_by(19, at => at)
+    rng.shuffle(edit turns)
+    for at in turns {
+      to = shown.int_at("sites.{at}.outcome.satellite_id")
+      expect try_move(shown.int_at("sites.{at}.site.id"), to) == "moved"
+    }
+
+    expect spares() == [77_000, 0, 0, 0, 0]
+  })
+}
+
+test "17 critical sites of two sizes that only just fit all come before a store" {
+  with_server(() => {
+    _ = add_sites_of_two_sizes([11_000, 18_000, 21_000, 21_000], small: 7, large: 10)
+    expect outcomes() == List<Text>.filled(17, "assigned") + [needs_capacity]
   })
 }
 
