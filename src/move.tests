@@ -124,6 +124,30 @@ fn assigned_ids(dishes: [Dish], satellites: [Satellite]) -> List<Int> {
     .map(entry => entry.site.id)
 }
 
+// The satellites have just the room for the clinics, so whatever the store took would be theirs.
+test "whichever move is made from each new plan, 30 clinics of two sizes that fit all get a place" {
+  var rng = random.new(each(0..20)), spare = List.filled(4, 0)
+  (sizes, small_count) = ([20 + rng.below(20), 41 + rng.below(40)], rng.below(30))
+  var dishes = List.filled_by(30, id => dish(id, sizes[Int(id >= small_count)], :critical))
+  for clinic in dishes { spare[rng.below(4)] += clinic.site.needed_kbps }
+
+  store = dish(30, 1)
+  dishes.push(store)
+  var satellites =
+    [satellite(1)] + List.filled_by(4, at => satellite(at + 2, spare_kbps: spare[at]))
+  for _ in 0..30 {
+    entries = plan.make(dishes, satellites, 1, 5).sites
+    turn = rng.below(entries.size - 1)
+    expect entries.map(entry => entry.outcome is :assigned(_)) == dishes.map(one => one != store)
+    :assigned(assignment) = entries[turn].outcome else panic("every clinic is assigned")
+
+    to = satellites[assignment.satellite_id - 1]
+    moved = make(dishes[turn], satellites[0], to, dishes[..turn], satellites, 5)
+    satellites = moved.applied_to(satellites)
+    dishes.remove(turn)
+  }
+}
+
 test "a move is stopped just when entering it by hand would cost a site ahead its place" {
   var rng = random.new(2), answers = Set<Bool>()
   site_count = each(6, 25)

@@ -321,6 +321,46 @@ test "capacity is listed exactly when there's no fit, for many sites of one size
   }
 }
 
+// It also tries every way, but sites of a few sizes often leave the same room, which is tried once.
+fn leaves_some_room(tenants: [Tenant], spare: [Int]) -> Bool {
+  var dead_ends = Set<(Int, List<Int>)>()
+  fits_avoiding(tenants, spare, edit dead_ends)
+}
+
+fn fits_avoiding(tenants: [Tenant], room: [Int], edit dead_ends: Set<(Int, List<Int>)>) -> Bool {
+  last = tenants.last() else return true
+  if not dead_ends.add((tenants.size, copy room)) { return false }
+  for at in last.usable {
+    var left = copy room
+    left[at] -= last.kbps
+    if left[at] >= 0 and fits_avoiding(tenants[..tenants.size - 1], left, edit dead_ends) {
+      return true
+    }
+  }
+
+  false
+}
+
+test "capacity is listed exactly when there's no fit, for 30 sites of two sizes on 4 alternatives" {
+  var rng = random.new(each(0..60))
+  sizes = [2 + rng.below(3), 5 + rng.below(3)]
+  var spare = List.filled_by(min(4, 2 + rng.below(6)), _ => rng.below(2))
+  dishes = List.filled_by(30, id => {
+    kbps = sizes[rng.below(2)]
+    if rng.below(6) == 0 { return draw_dish(edit rng, id, kbps) }
+    spare[rng.below(spare.size)] += kbps
+    dish(
+      id,
+      kbps,
+      Priority.all[rng.below(3)],
+      level([:c] + offered_bands.filter(_ => rng.below(8) > 0)),
+    )
+  })
+
+  offers = List.filled_by(spare.size, at => (offered_bands[at], Kbps(spare[at])))
+  expect_exact(dishes, in_the_north(offers), leaves_some_room)
+}
+
 // ## Later sites
 
 // Their ids start at 2, and each is in its own direction.
