@@ -61,7 +61,7 @@ Each takes a bearer token, apart from `GET /healthz`. An engineer may do all tha
 - An unassigned site has `prospects`, which say what it would need for each alternative, easiest first. Its own `needs` are the first one's.
 - A prospect lists `capacity` if the site wouldn't fit on that satellite beside the assigned sites ahead of it, even with those moved among the satellites that work for them. Later sites don't count.
 - A prospect that doesn't list `capacity` is a promise. Do its work and change nothing else, and the next plan assigns the site.
-- The search for room is exact if all sites need the same bandwidth, and for a plan's first 10 sites on up to 4 alternatives. Beyond that limit it may miss a tight fit, or one that takes hundreds of moves. It then lists `capacity` or turns a site away, but never breaks a promise.
+- The search for room is exact if all sites need the same bandwidth, and on up to 4 alternatives for a plan's first 10 sites, or its first 30 while they need at most two different bandwidths. Beyond that limit it may miss a tight fit, or one that takes hundreds of moves. It then lists `capacity` or turns a site away, but never breaks a promise.
 
 ## Moves
 

@@ -16,6 +16,11 @@ fn steps_to_place(sites: Int) -> Int { repack_steps / sites }
 
 fn steps_to_make_way(sites: Int, satellites: Int) -> Int { repack_steps / (sites * satellites) }
 
+// README.md promises that nothing is missed up to these limits, for sites of one or two sizes. That
+// search never gives up, so it isn't made beyond them.
+const few_satellites = 4
+const max_sites_of_two_sizes = 30
+
 // Unloading a satellite takes a search for each site that leaves, and if it fails, the next large
 // site starts again. So it stops after this many steps, which lets hundreds leave at the quotas.
 const unload_steps = 1_000_000
@@ -261,6 +266,8 @@ fn Layout.repack(edit self, newcomers: [Int], spare_kbps: [Int], steps: Int) {
   var fresh = Layout.of(@demands, spare_kbps, []), steps_left = steps
   if fresh.fit_all(sites, edit steps_left) {
     for site, place in fresh.places { @put(site, place) }
+  } else if steps_left == 0 {
+    @repack_two_sizes(sites, spare_kbps)
   }
 
   @effort += fresh.effort + (steps - steps_left) * effort_to_repack
@@ -281,4 +288,56 @@ fn Layout.fit_all(edit self, sites: [Int], edit steps_left: Int) -> Bool {
   }
 
   false
+}
+
+// ## Sites of two sizes
+
+// Changes to a layout of these sites, if they have one or two sizes and there is one. It tries each
+// way to divide the satellites' capacity between the sizes, which can then be fitted separately.
+fn Layout.repack_two_sizes(edit self, sites: [Int], spare_kbps: [Int]) {
+  if @demands.size > max_sites_of_two_sizes or spare_kbps.size > few_satellites { return }
+  sizes = sites.map(site => @demands[site].kbps)
+  if Set.of(sizes).size > 2 { return }
+
+  // The rarer size has fewer ways to be spread.
+  kbps = sizes.min_by(size => sizes.count(other => other == size)) else return
+  rare = sites.filter(site => @demands[site].kbps == kbps)
+  common = sites.filter(site => @demands[site].kbps != kbps)
+
+  for counts in spreads(rare.size, spare_kbps.map(spare => spare / kbps)) {
+    for_rare = counts.map(count => count * kbps)
+    for_common = List.filled_by(spare_kbps.size, at => spare_kbps[at] - for_rare[at])
+    common_places = @fit_one_size(common, for_common) else continue
+    rare_places = @fit_one_size(rare, for_rare) else continue
+    for site in sites { @put(site, rare_places[site] else common_places[site]) }
+    return
+  }
+}
+
+// Every list of counts that add up to `total`, and are each within their limit.
+// allow(may-not-terminate): each level has one limit fewer.
+fn spreads(total: Int, limits: [Int]) -> List<List<Int>> {
+  if total > limits.sum() { return [] }
+  limit = limits.first() else return [[]]
+
+  var found = List<List<Int>>()
+  for count in 0..=min(total, limit) {
+    for rest in spreads(total - count, limits[1..]) { found.push([count] + rest) }
+  }
+
+  found
+}
+
+// Places for just these sites, which all need the same bandwidth, if there are any.
+fn Layout.fit_one_size(edit self, sites: [Int], spare_kbps: [Int]) -> List<Int?>? {
+  var alone = Layout.of(@demands, spare_kbps, [])
+  @effort += alone.effort
+  for site in sites {
+    var search = Search { is_tried: List.filled(spare_kbps.size, false) }
+    has_place = search.make_room(edit alone, site)
+    @effort += search.steps
+    if not has_place { return none }
+  }
+
+  alone.places
 }
