@@ -984,6 +984,32 @@ test "17 critical sites of two sizes that only just fit all come before a store"
   })
 }
 
+test "two villages make way for a clinic, so it needs no upgrade, and a store can't take the room" {
+  with_server(() => {
+    _ = add("/satellites", satellite_json("Main", azimuth: "0", spare_kbps: 0))
+    _ = add("/satellites", satellite_json("C", `["c"]`, azimuth: "0", spare_kbps: 60_000))
+    _ = add("/satellites", satellite_json("Ku", `["ku"]`, azimuth: "0", spare_kbps: 45_000))
+    ka = add("/satellites", satellite_json("Ka", `["ka"]`, azimuth: "0", spare_kbps: 25_000))
+
+    _ = add_surveyed(site_json("Hospital", "critical", 50_000), `["c", "ku"]`)
+    for n in 0..20 {
+      _ = add_surveyed(site_json("East {n}", "critical", 1000), `["ku", "ka"]`)
+    }
+
+    for n in 0..35 {
+      _ = add_surveyed(site_json("West {n}", "critical", 1000), `["c", "ku"]`)
+    }
+
+    _ = add_surveyed(site_json("Clinic", "critical", 1000), `["c"]`)
+    store = add_surveyed(site_json("Store", "normal", 25_000), `["ka"]`)
+
+    expect outcomes() == List<Text>.filled(57, "assigned") + [needs_capacity]
+    reply = admin().post(upgrade_path, form_json.replace("normal", "critical"))
+    expect reply.body.starts_with(`{"jobs":[],"purchases":[],"cost":0,`)
+    expect_refused("priority", store, ka)
+  })
+}
+
 // ## Moves that race or fail
 
 test "when each of four moves is sent twice, all at once, each is made once" {
