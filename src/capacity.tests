@@ -57,3 +57,57 @@ test "a long search for room counts for far more effort than sites that fit at o
   expect 0 < Budget { demands, spare_kbps: roomy }.allocate().effort < 50_000
   expect Budget { demands, spare_kbps: tight }.allocate().effort > 1_000_000
 }
+
+// ## Room that takes one or two moves
+
+// The most room that each satellite can be left with, by trying every pair of moves. A site may
+// "move" to where it is, so that takes in single moves too.
+fn most_room(budget: Budget, places: [Int?]) -> List<Int> {
+  var moves = List<(Int, [Int; 4])>()
+  for site, place in places {
+    from = place else continue
+    for to in budget.demands[site].choices {
+      var change = [0; 4]
+      change[from] += budget.demands[site].kbps
+      change[to] -= budget.demands[site].kbps
+      moves.push((site, change))
+    }
+  }
+
+  room = List.filled_by(4, at => budget.spare_kbps[at] - budget.load(places, at))
+  var most = copy room
+  for later, (site, change) in moves {
+    for (other, its_change) in moves[..later] {
+      if site != other and every at in 0..4 { room[at] + change[at] + its_change[at] >= 0 } {
+        for at in 0..4 {
+          most[at] = max(most[at], room[at] + change[at] + its_change[at])
+        }
+      }
+    }
+  }
+
+  most
+}
+
+test "among 200 sites on 4 satellites, no room is missed that one or two moves would make" {
+  set_time_limit(120s)
+  has_hospitals = each(false, true)
+  var rng = random.new(each(0..15)), spare_kbps = List.filled(4, 0)
+  demands = List.filled_by(200, _ => {
+    kbps = if has_hospitals and rng.below(10) > 0 { 1 } else { 10 + rng.below(40) }
+    home = rng.below(4)
+    if rng.below(20) > 0 { spare_kbps[home] += kbps }
+    Demand { kbps, choices: [0, 1, 2, 3].filter(at => at == home or rng.below(2) == 0) }
+  })
+
+  budget = Budget { demands, spare_kbps }
+  whole = budget.allocate()
+  for site, demand in demands {
+    if whole.places[site] is not none { continue }
+    for satellite, room in most_room(budget, budget.first(site + 1).allocate().places) {
+      if room >= demand.kbps {
+        expect not demand.choices.has(satellite) and whole.fits[site][satellite]
+      }
+    }
+  }
+}
