@@ -4,6 +4,7 @@
 - May a move take the room that a site ahead of it needs? The ticket's six codes would let it, but rule 5 forbids it. So such a move gets 409 with a seventh code, `priority` (rule 22). "Ahead" is the plan's order, so it includes an older site of the same priority.
 - Should a move also leave room for a site ahead that still needs work, or for a site on a third satellite? It doesn't, since either would refuse moves that the plan itself shows, and leave a village dark beside unused room. So after a move, such a site's prospect may list `capacity`, or a third satellite's plan may turn it away.
 - Should moving back be exempt from `priority`? It isn't, since nothing records which satellite has failed, or where a site came from. So a site can't move back while the plan for the satellite that it's on now needs that room for a site ahead.
+- Should one or two moves be made for a site even if they'd leave room for an earlier one that the search missed? The ticket's rule for the first 200 sites has no exception, but the later site would then be taking the earlier one's room, which rule 5 forbids. So other moves are tried, and if every one or two would do that, the later site is turned away too. It takes a miss beyond the search's limits first.
 
 ## Rules that must always hold
 1. No dish is sent to a satellite that doesn't clear its recorded horizon by the required margin, even where the obstruction spans north.

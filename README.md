@@ -61,7 +61,23 @@ Each takes a bearer token, apart from `GET /healthz`. An engineer may do all tha
 - An unassigned site has `prospects`, which say what it would need for each alternative, easiest first. Its own `needs` are the first one's.
 - A prospect lists `capacity` if the site wouldn't fit on that satellite beside the assigned sites ahead of it, even with those moved among the satellites that work for them. Later sites don't count.
 - A prospect that doesn't list `capacity` is a promise. Do its work and change nothing else, and the next plan assigns the site.
-- The search for room is exact if all sites need the same bandwidth, and on up to 4 alternatives for a plan's first 10 sites, or its first 30 while they need at most two different bandwidths. Beyond that limit it may miss a tight fit, or one that takes hundreds of moves. It then lists `capacity` or turns a site away, but never breaks a promise.
+
+## The search's limits
+
+A site's outcome and prospects are exact if any of these holds. That's what "within the search's limits" means.
+- It and the sites ahead all need the same bandwidth.
+- It's among a plan's first 10 sites, on up to 4 alternatives.
+- It's among the first 30, on up to 4 alternatives, and it and the sites ahead need at most two different bandwidths.
+
+Among the first 200 sites on up to 4 alternatives, the search also finds any room that moving one or two of the sites ahead would make, from their places in a plan that ends at this site. The exception is where those moves would leave room for an earlier site that was missed, since a later site mustn't have that.
+
+**Otherwise the search may miss a fit, even one that isn't tight, and even beside an empty satellite.** It may take just three moves, or two past the 200th site or on more than 4 alternatives. A plan doesn't say when it has missed one, and it can cost this much:
+- A site that could fit, even a critical one, is turned away or told to buy `capacity`.
+- A site of lower priority is assigned that room, and its move gets 200. The missed site then stays dark.
+- A site that one plan assigns is missed by the next, though only the plan's own moves were made. It can then lose its room in the same way.
+- An upgrade orders a part, a mast or capacity that isn't needed.
+
+A miss never overloads a satellite, or breaks a prospect's promise.
 
 ## Moves
 

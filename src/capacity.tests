@@ -111,3 +111,26 @@ test "among 200 sites on 4 satellites, no room is missed that one or two moves w
     }
   }
 }
+
+fn demand(kbps: Int, choices: [Int]) -> Demand { Demand { kbps, choices: copy choices } }
+
+// The hospital is too large for satellite 1, but trying it there hides the villages' way out.
+test "two villages make way for the 200th site" {
+  demands = [demand(500, [0, 1])]
+    + List.filled(80, demand(1, [1, 2]))
+    + List.filled(118, demand(1, [0, 1]))
+    + [demand(1, [0])]
+  expect not Budget { demands, spare_kbps: [510, 188, 85, 0] }.allocate().places.has(none)
+}
+
+test "if one move would pass over a site that was turned away, another is made instead" {
+  demands = [demand(10, [0, 1]), demand(10, [0]), demand(5, [0, 1]), demand(5, [0])]
+  expect Budget { demands, spare_kbps: [15, 10] }.take_turn([0, none, 0]).0
+    == [some(0), none, some(1), some(0)]
+}
+
+// The places are given, as though the search had missed the room for site 1.
+test "no move is made for a site that could only have the room of one that was turned away" {
+  demands = [demand(10, [0, 1]), demand(10, [0]), demand(10, [0])]
+  expect Budget { demands, spare_kbps: [10, 10] }.take_turn([0, none]).0 == [some(0), none, none]
+}

@@ -16,10 +16,11 @@ fn steps_to_place(sites: Int) -> Int { repack_steps / sites }
 
 fn steps_to_make_way(sites: Int, satellites: Int) -> Int { repack_steps / (sites * satellites) }
 
-// README.md promises that nothing is missed up to these limits, for sites of one or two sizes. That
-// search never gives up, so it isn't made beyond them.
+// README.md promises that up to these limits, no fit is missed if the sites have two sizes, or if
+// it takes two moves. Those searches never give up, so they aren't made beyond them.
 const few_satellites = 4
 const max_sites_of_two_sizes = 30
+const max_sites_for_two_moves = 200
 
 // Unloading a satellite takes a search for each site that leaves, and if it fails, the next large
 // site starts again. So it stops after this many steps, which lets hundreds leave at the quotas.
@@ -96,7 +97,14 @@ pub fn make_ways(
     }
 
     effort += layout.effort
-    if layout.room[satellite] >= 0 { ways[satellite] = layout.places }
+    if layout.room[satellite] >= 0 and layout.passes_over_none(spare_kbps) {
+      ways[satellite] = layout.places
+    } else if demands.size < max_sites_for_two_moves and spare_kbps.size <= few_satellites {
+      var nearby = Layout { ..start, effort: 0 }
+      nearby.room[satellite] -= kbps
+      if nearby.fit_by_moving(2, spare_kbps) { ways[satellite] = nearby.places }
+      effort += nearby.effort
+    }
   }
 
   ways
@@ -247,6 +255,48 @@ fn Search.roll_back(edit self, edit layout: Layout, moves_to_keep: Int) {
   while @undo.size > moves_to_keep and @undo.pop() is some((site, place)) {
     layout.put(site, place)
   }
+}
+
+// ## Trying every few moves
+
+// Tries each way to end all overloads by moving at most `moves` sites, without passing over any.
+// One move may overload another satellite, so two sites can trade places. If it returns false, the
+// layout is as it was.
+// allow(may-not-terminate): each level has one move fewer.
+fn Layout.fit_by_moving(edit self, moves: Int, spare_kbps: [Int]) -> Bool {
+  full = @room.find_where(room => room < 0) else return @passes_over_none(spare_kbps)
+  if @room.count(room => room < 0) > moves { return false }
+
+  for site in @tenants[full].list() {
+    demand = @demands[site]
+    @effort += demand.choices.size
+    for choice in demand.choices {
+      is_enough = @room[full] + demand.kbps >= 0 and @room[choice] >= demand.kbps
+      if choice == full or (moves == 1 and not is_enough) { continue }
+      @effort += steps_to_move
+      @put(site, choice)
+      if @fit_by_moving(moves - 1, spare_kbps) { return true }
+      @put(site, full)
+    }
+  }
+
+  false
+}
+
+// capacity.stet refuses places that leave room for a site that was turned away, beside the sites
+// ahead of it. Asking here lets a search go on to places that won't be refused.
+fn Layout.passes_over_none(edit self, spare_kbps: [Int]) -> Bool {
+  @effort += @demands.size * effort_to_lay_out
+  var room = copy spare_kbps
+  for site, demand in @demands {
+    if @places[site] is some(satellite) {
+      room[satellite] -= demand.kbps
+    } else if demand.choices.any(choice => room[choice] >= demand.kbps) {
+      return false
+    }
+  }
+
+  true
 }
 
 // ## Starting afresh
