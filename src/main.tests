@@ -750,21 +750,22 @@ test "an upgrade that's made during a change is for the network before it or aft
 
 // ## Moves
 
-fn move_json(satellite_id: Int, margin: Str = "5") -> Text {
-  `{"satellite_id": ` + "{satellite_id}" + `, "margin": ` + margin + "}"
+fn move_json(satellite_id: Int, margin: Str = "5", failed_id: Int? = none) -> Text {
+  failed = if failed_id is some(id) { `, "failed_id": ` + "{id}" } else { "" }
+  `{"satellite_id": ` + "{satellite_id}" + `, "margin": ` + margin + failed + "}"
 }
 
 // Returns "moved", or the code of the refusal.
-fn try_move(site_id: Int, satellite_id: Int, margin: Str = "5") -> Text {
-  reply = admin().post("/sites/{site_id}/move", move_json(satellite_id, margin))
+fn try_move(site_id: Int, satellite_id: Int, margin: Str = "5", failed_id: Int? = none) -> Text {
+  reply = admin().post("/sites/{site_id}/move", move_json(satellite_id, margin, failed_id))
   if reply.status() == 200 { return "moved" }
   expect reply.status() == 409
   reply.text_at("code")
 }
 
-fn expect_refused(code: Str, site_id: Int, satellite_id: Int) {
+fn expect_refused(code: Str, site_id: Int, satellite_id: Int, failed_id: Int? = none) {
   rows = every_row()
-  expect try_move(site_id, satellite_id) == code and every_row() == rows
+  expect try_move(site_id, satellite_id, failed_id: failed_id) == code and every_row() == rows
 }
 
 // Each satellite's spare capacity, in order of id.
@@ -921,6 +922,25 @@ test "a move takes an engineer, a site that exists, and a satellite and a margin
 
     expect every_row() == rows
     expect eve.post("/sites/1/move", move_json(2)).status() == 200
+  })
+}
+
+// ## Moves that name the failed satellite
+
+test "a bad or unknown failed_id is named, after an unknown site and before any 409" {
+  with_server(() => {
+    add_main_and_ku(5000, [site_json("Store", "normal", 2000)])
+    rows = every_row()
+    for bad in ["3", "0", "-1", "1.5", "99999999999999999999", `"main"`, `"1"`, "[1]", "null"] {
+      for satellite_id in [1, 2] {
+        body = move_json(satellite_id).replace("}", `, "failed_id": ` + bad + "}")
+        reply = admin().post("/sites/1/move", body)
+        expect reply.status() == 400 and reply.text_at("field") == "failed_id"
+        expect admin().post("/sites/2/move", body).status() == 404
+      }
+    }
+
+    expect every_row() == rows and try_move(1, 2, failed_id: 1) == "moved"
   })
 }
 
@@ -1458,7 +1478,10 @@ fn set_up_crew(name: Str) -> Customer {
   _ = installer.put("/sites/{site_id}/survey", survey_json(json.encode(Band.all)))
   for page in ["plan", "work"] { _ = installer.get("/satellites/{id}/{page}?margin=5") }
   _ = installer.post("/satellites/{id}/upgrade", form_json)
-  for to in [spare_id, id] { _ = engineer.post("/sites/{site_id}/move", move_json(to)) }
+  for to in [spare_id, id] {
+    _ = engineer.post("/sites/{site_id}/move", move_json(to, failed_id: id))
+  }
+
   Customer {
     people: [admin(), engineer, installer],
     refused: [(engineer, "/accounts/*"), (installer, "/accounts/*")],

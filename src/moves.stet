@@ -15,18 +15,24 @@ pub fn add_routes(edit router: http.Router<access.Login>) {
   router.with(plans.route_options, group => group.write("POST /sites/:id/move", move_site))
 }
 
-data Destination is Json { satellite_id: Int, margin: Elevation }
+// `failed_id` is only decoded once the site is found, since a 404 comes before its 400.
+data Destination is Json { satellite_id: Int, margin: Elevation, failed_id: json.RawJson? }
+
+fn Destination.failed_satellite(self, from: Satellite, satellites: [Satellite]) -> Satellite? {
+  given = @failed_id else return from
+  with_id(satellites, try json.try_decode<Int>(given.text()))
+}
 
 // Judging a move takes plans, which can take longer than a transaction may stand idle. So it's
 // judged from a snapshot, and judged again if any of that has changed by the time it's saved.
 fn move_site(caller: SignedInEngineer, request: http.Request, id: Int, asked: Destination) -> Move {
   in_turn(() => {
     loop {
-      facts = db.snapshot(tx => load(caller.caller, edit tx, id, asked.satellite_id))
+      facts = db.snapshot(tx => load(caller.caller, edit tx, id, asked))
       moved = request.compute(() => judge(facts, asked.margin))
       is_saved = db.transaction(tx => {
         engineer = access.admit_engineer(caller, edit tx)
-        save_if_unchanged(engineer, edit tx, facts, moved)
+        save_if_unchanged(engineer, edit tx, asked, facts, moved)
       })
 
       if is_saved { return moved }
@@ -45,25 +51,31 @@ data Facts {
   mover: DishRow,
   from: Satellite,
   to: Satellite,
+  failed_id: Int,
   ahead: List<DishRow>,
   satellites: List<Satellite>,
 }
 
-fn load(caller: Reader, edit tx: Tx, site_id: Int, satellite_id: Int) -> Facts {
+fn load(caller: Reader, edit tx: Tx, site_id: Int, asked: Destination) -> Facts {
   site = error.found(tx.find<Site>(access.sites(caller), site_id))
   var (satellites, rows) = plans.load(caller, edit tx, site.satellite_id)
   to = error.check_field(
     "satellite_id",
-    with_id(satellites, satellite_id),
+    with_id(satellites, asked.satellite_id),
     "isn't a satellite's id",
   )
   from = with_id(satellites, site.satellite_id) else panic("a site's satellite exists")
+  failed = error.check_field(
+    "failed_id",
+    asked.failed_satellite(from, satellites),
+    "isn't a satellite's id",
+  )
   mover = rows.first_where(row => row.site == site) else panic("the site uses that satellite")
 
   // The surveys are too large to copy. They're sorted so that two loads can be compared.
   rows.retain(row => row.site.rank() < site.rank())
   rows.sort_by(row => row.site.rank())
-  Facts { mover, from, to, ahead: rows, satellites }
+  Facts { mover, from, to, failed_id: failed.id, ahead: rows, satellites }
 }
 
 fn with_id(satellites: [Satellite], id: Int) -> Satellite? {
@@ -90,8 +102,14 @@ fn as_error(refusal: Refusal) -> error.Error {
   }
 }
 
-fn save_if_unchanged(engineer: Engineer, edit tx: Tx, facts: Facts, moved: Move) -> Bool {
-  if load(engineer.reader, edit tx, moved.site.id, moved.to.id) != facts { return false }
+fn save_if_unchanged(
+  engineer: Engineer,
+  edit tx: Tx,
+  asked: Destination,
+  facts: Facts,
+  moved: Move,
+) -> Bool {
+  if load(engineer.reader, edit tx, moved.site.id, asked) != facts { return false }
 
   satellites = access.satellites_to_edit(engineer)
   tx.save(access.sites_to_edit(engineer), facts.mover.site, moved.site)
