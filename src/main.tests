@@ -944,6 +944,56 @@ test "a bad or unknown failed_id is named, after an unknown site and before any 
   })
 }
 
+test "a store can't take a clinic's room by way of a third satellite" {
+  ku_kbps = each(2000, 4000)
+  with_server(() => {
+    add_main_and_ku(ku_kbps, [site_json("Clinic", "critical", 2000)])
+    ka = add("/satellites", satellite_json("Ka", `["ka"]`, azimuth: "0", spare_kbps: 2000))
+    store = add_surveyed(site_json("Store", "normal", 2000), `["ku", "ka"]`)
+    if ku_kbps == 2000 { expect_refused("priority", store, 2, failed_id: 1) }
+    expect try_move(store, ka, failed_id: 1) == "moved"
+
+    if ku_kbps == 2000 {
+      expect_refused("priority", store, 2, failed_id: 1)
+      expect admin().post("/sites/{store}/move", move_json(2, failed_id: 1)).text_at("error")
+        == "Site 1 comes first, and would lose its place."
+    } else {
+      expect try_move(store, 2, failed_id: 1) == "moved"
+    }
+
+    expect try_move(1, 2, failed_id: 1) == "moved"
+  })
+}
+
+test "a move between two backups may cost a school its place, if a clinic gains it" {
+  with_server(() => {
+    add_main_and_ku(2000, [])
+    ka = add("/satellites", satellite_json("Ka", `["ka"]`, azimuth: "0", spare_kbps: 1000))
+    _ = add_surveyed(site_json("Clinic", "critical", 3000), `["ka"]`)
+    _ = add_surveyed(site_json("School", "high", 1000), `["ka"]`)
+    store = add_surveyed(site_json("Store", "normal", 2000, ka), `["ku", "ka"]`)
+
+    expect outcomes() == [needs_capacity, "assigned"]
+    expect try_move(store, 2, failed_id: 1) == "moved"
+    expect outcomes() == ["assigned", needs_capacity]
+  })
+}
+
+test "a store goes home if it names Main, whatever a clinic on its backup would need" {
+  with_server(() => {
+    add_main_and_ku(5000, [site_json("Clinic", "critical", 2000, satellite_id: 2)])
+    store = add_surveyed(site_json("Store", "normal", 2000))
+    expect try_move(store, 2) == "moved"
+    expect_refused("priority", store, 1)
+    expect_refused("priority", store, 1, failed_id: 2)
+
+    _ = admin().patch("/satellites/1", `{"spare_kbps": 1999}`)
+    expect_refused("capacity", store, 1, failed_id: 1)
+    _ = admin().patch("/satellites/1", `{"spare_kbps": 2000}`)
+    expect try_move(store, 1, failed_id: 1) == "moved" and spares() == [0, 5000]
+  })
+}
+
 // ## Following a plan
 
 fn add_surveyed(site: Str, bands: Str = `["ku"]`) -> Int {
