@@ -994,6 +994,39 @@ test "a store goes home if it names Main, whatever a clinic on its backup would 
   })
 }
 
+test "however stores move about while Main is down, its clinics get a place, and all can go home" {
+  var rng = random.new(each(0..4))
+  with_server(() => {
+    _ = add("/satellites", satellite_json("Main", json.encode(Band.all), spare_kbps: 0))
+    bands = Band.all[..3].map(band => json.encode([band]))
+    for band in bands {
+      _ = add("/satellites", satellite_json(band, band, spare_kbps: 100))
+    }
+
+    // Each backup has a hospital of its own, and one of Main's clinics can only go there.
+    var clinics = List<Int>()
+    for at, band in bands {
+      _ = add_surveyed(site_json("Hospital {at}", "critical", 30, satellite_id: 2 + at), band)
+      clinics.push(add_surveyed(site_json("Clinic {at}", "high", 30 + rng.below(50)), band))
+    }
+
+    stores = List.filled_by(4, at => {
+      add_surveyed(site_json("Store {at}", "normal", 10 + rng.below(30)), json.encode(Band.all))
+    })
+
+    for _ in 0..40 {
+      _ = try_move(stores[rng.below(4)], 2 + rng.below(3), failed_id: 1)
+    }
+
+    for at, clinic in clinics { expect try_move(clinic, 2 + at, failed_id: 1) == "moved" }
+
+    var leavers = stores + clinics
+    rng.shuffle(edit leavers)
+    for site in leavers { _ = try_move(site, 1, failed_id: 1) }
+    expect spares() == [0, 100, 100, 100]
+  })
+}
+
 // ## Following a plan
 
 fn add_surveyed(site: Str, bands: Str = `["ku"]`) -> Int {
@@ -1310,8 +1343,22 @@ test "after any changes, the plan, lists and upgrade are those of the network as
   })
 }
 
+// The priority and id of each site that a plan assigns, of those that are ahead of this one.
+fn Island.served_ahead(self, site: Site, failed_id: Int, margin: Elevation) -> Set<(Int, Int)> {
+  served = plan.make(@dishes, @satellites, failed_id, margin).sites
+    .filter(entry => entry.outcome is :assigned(_))
+    .map(entry => (Int(entry.site.priority), entry.site.id))
+  Set.of(served.filter(other => other < (Int(site.priority), site.id)))
+}
+
 // Makes a move as an engineer would by hand, and returns "moved" or the code of the refusal.
-fn Island.move_by_hand(edit self, site_at: Int, to_at: Int, margin: Elevation) -> Text {
+fn Island.move_by_hand(
+  edit self,
+  site_at: Int,
+  to_at: Int,
+  margin: Elevation,
+  named_id: Int?,
+) -> Text {
   (dish, to) = (@dishes[site_at], @satellites[to_at])
   (from_id, kbps) = (dish.site.satellite_id, dish.site.needed_kbps)
   from_at = @satellites.find_where(one => one.id == from_id) else panic("none has been removed")
@@ -1330,10 +1377,11 @@ fn Island.move_by_hand(edit self, site_at: Int, to_at: Int, margin: Elevation) -
   after.satellites[from_at].spare_kbps += kbps
   after.satellites[to_at].spare_kbps -= kbps
 
-  next_plan = plan.make(after.dishes, after.satellites, from_id, margin)
-  for turn, entry in plan.make(@dishes, @satellites, from_id, margin).sites {
-    if entry.site == dish.site { break }
-    if entry.outcome is :assigned(_) and next_plan.sites[turn].outcome is :unassigned(_) {
+  failed_id = named_id else from_id
+  (had, has) =
+    (@served_ahead(dish.site, failed_id, margin), after.served_ahead(dish.site, failed_id, margin))
+  if failed_id != to.id and had.difference(has).keys().min() is some(first_loss) {
+    if failed_id == from_id or has.difference(had).all(gain => gain > first_loss) {
       return "priority"
     }
   }
@@ -1343,6 +1391,7 @@ fn Island.move_by_hand(edit self, site_at: Int, to_at: Int, margin: Elevation) -
 }
 
 test "any moves have the same answers and effects as moves by hand" {
+  names_failed = each(false, true)
   var rng = random.new(each(0..3))
   with_server(() => {
     var island = Island {
@@ -1365,8 +1414,10 @@ test "any moves have the same answers and effects as moves by hand" {
     var answers = Set<Text>()
     for _ in 0..150 {
       (site_at, to_at, margin) = (rng.below(12), rng.below(4), draw_angle(edit rng, 8, 1.25))
-      answer = try_move(island.dishes[site_at].site.id, island.satellites[to_at].id, "{margin}")
-      expect answer == island.move_by_hand(site_at, to_at, margin)
+      failed_id: Int? = if names_failed { 1 + rng.below(3) } else { none }
+      answer =
+        try_move(island.dishes[site_at].site.id, island.satellites[to_at].id, "{margin}", failed_id)
+      expect answer == island.move_by_hand(site_at, to_at, margin, failed_id)
       expect admin().get("/satellites").json_at("items") == json.encode(island.satellites)
       expect admin().get("/sites").json_at("items")
         == json.encode(island.dishes.map(dish => dish.site))

@@ -16,6 +16,7 @@ pub fn make(
   dish: Dish,
   from: Satellite,
   to: Satellite,
+  failed_id: Int,
   ahead: [Dish],
   satellites: [Satellite],
   margin: Elevation,
@@ -32,10 +33,22 @@ pub fn make(
   // No dish is turned toward a satellite that it can't see, or has no band for.
   claim if succeeds { matching.is_workable(dish.survey, to, margin) }
 
-  // No site ahead loses its place.
-  claim if succeeds and plan.make(ahead, satellites, from.id, margin) returns today {
-    keeps_every_place(today, plan.make(ahead, result.applied_to(satellites), from.id, margin))
+  // A move off the failed satellite costs no site ahead its place.
+  claim if succeeds
+      and from.id == failed_id
+      and plan.make(ahead, satellites, failed_id, margin) returns today {
+    keeps_every_place(today, plan.make(ahead, result.applied_to(satellites), failed_id, margin))
   }
+
+  // Nor does any other move to a backup, unless a site that's further ahead gains one.
+  claim if succeeds
+      and to.id != failed_id
+      and plan.make(ahead, satellites, failed_id, margin) returns today {
+    only_loses_to_earlier(today, plan.make(ahead, result.applied_to(satellites), failed_id, margin))
+  }
+
+  // A move home is never refused for another site's sake.
+  claim if fails Refusal.displaces(_) { to.id != failed_id }
 
   // A move gets the first refusal that applies. If none does, it's made unless a site ahead would
   // really lose its place.
@@ -44,10 +57,12 @@ pub fn make(
     none => succeeds or fails Refusal.displaces(_)
   }
 
-  claim if fails Refusal.displaces(_) and judged_alone(dish, from, to, margin) returns refused {
-    not keeps_every_place(
-      plan.make(ahead, satellites, from.id, margin),
-      plan.make(ahead, refused.applied_to(satellites), from.id, margin),
+  claim if fails Refusal.displaces(named) and judged_alone(dish, from, to, margin) returns refused {
+    is_first_to_lose(
+      named,
+      plan.make(ahead, satellites, failed_id, margin),
+      plan.make(ahead, refused.applied_to(satellites), failed_id, margin),
+      despite_gains: from.id == failed_id,
     )
   }
 
@@ -129,6 +144,32 @@ spec fn keeps_every_place(today: Plan, after: Plan) -> Bool {
   today.sites.size == after.sites.size and every turn, entry in today.sites {
     after.sites[turn].site == entry.site
       and (entry.outcome is :unassigned(_) or after.sites[turn].outcome is :assigned(_))
+  }
+}
+
+spec fn loses_place(today: Plan, after: Plan, turn: Int) -> Bool {
+  0 <= turn < today.sites.size
+    and turn < after.sites.size
+    and today.sites[turn].outcome is :assigned(_)
+    and after.sites[turn].outcome is :unassigned(_)
+}
+
+spec fn gains_place(today: Plan, after: Plan, turn: Int) -> Bool { loses_place(after, today, turn) }
+
+spec fn only_loses_to_earlier(today: Plan, after: Plan) -> Bool {
+  today.sites.size == after.sites.size and every turn, entry in today.sites {
+    after.sites[turn].site == entry.site
+      and (not loses_place(today, after, turn)
+        or any earlier in 0..turn { gains_place(today, after, earlier) })
+  }
+}
+
+spec fn is_first_to_lose(site: Site, today: Plan, after: Plan, despite_gains: Bool) -> Bool {
+  any turn, entry in today.sites {
+    entry.site == site and loses_place(today, after, turn) and every earlier in 0..turn {
+      not loses_place(today, after, earlier)
+        and (despite_gains or not gains_place(today, after, earlier))
+    }
   }
 }
 

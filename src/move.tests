@@ -50,7 +50,15 @@ fn stopped_by(
   margin: Elevation = 5,
 ) -> Int? {
   main = satellite(1)
-  _ = make(mover, main, alternatives[0], ahead, [main] + alternatives, margin) catch refusal {
+  _ = make(
+    mover,
+    main,
+    alternatives[0],
+    main.id,
+    ahead,
+    [main] + alternatives,
+    margin,
+  ) catch refusal {
     :displaces(site) = refusal else fail refusal
     return site.id
   }
@@ -110,7 +118,7 @@ test "the moves that a plan shows can be made in any order, for 10 sites on 4 al
       :assigned(assignment) = entry.outcome else continue
       turn = dishes.find_where(one => one.site == entry.site) else panic("it hasn't moved yet")
       to = satellites[assignment.satellite_id - 1]
-      moved = make(dishes[turn], satellites[0], to, dishes[..turn], satellites, 5)
+      moved = make(dishes[turn], satellites[0], to, 1, dishes[..turn], satellites, 5)
       expect moved.site.satellite_id == assignment.satellite_id
       satellites = moved.applied_to(satellites)
       dishes.remove(turn)
@@ -142,7 +150,7 @@ test "whichever move is made from each new plan, 30 clinics of two sizes that fi
     :assigned(assignment) = entries[turn].outcome else panic("every clinic is assigned")
 
     to = satellites[assignment.satellite_id - 1]
-    moved = make(dishes[turn], satellites[0], to, dishes[..turn], satellites, 5)
+    moved = make(dishes[turn], satellites[0], to, 1, dishes[..turn], satellites, 5)
     satellites = moved.applied_to(satellites)
     dishes.remove(turn)
   }

@@ -84,7 +84,9 @@ fn with_id(satellites: [Satellite], id: Int) -> Satellite? {
 
 fn judge(facts: Facts, margin: Elevation) -> Move {
   (dish, ahead) = (facts.mover.dish(), facts.ahead.map(row => row.dish()))
-  move.make(dish, facts.from, facts.to, ahead, facts.satellites, margin) catch refusal {
+  move.make(
+    dish, facts.from, facts.to, facts.failed_id, ahead, facts.satellites, margin,
+  ) catch refusal {
     fail as_error(refusal)
   }
 }
