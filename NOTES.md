@@ -1,10 +1,8 @@
 # Notes
 
 ## Open questions for the owner
-- May a move take the room that a site ahead of it needs? The ticket's six codes would let it, but rule 5 forbids it. So such a move gets 409 with a seventh code, `priority` (rule 22). "Ahead" is the plan's order, so it includes an older site of the same priority.
-- Should a move also leave room for a site ahead that still needs work, or for a site on a third satellite? It doesn't, since either would refuse moves that the plan itself shows, and leave a village dark beside unused room. So after a move, such a site's prospect may list `capacity`, or a third satellite's plan may turn it away.
-- Should moving back be exempt from `priority`? It isn't, since nothing records which satellite has failed, or where a site came from. So a site can't move back while the plan for the satellite that it's on now needs that room for a site ahead.
 - Should one or two moves be made for a site even if they'd leave room for an earlier one that the search missed? The ticket's rule for the first 200 sites has no exception, but the later site would then be taking the earlier one's room, which rule 5 forbids. So other moves are tried, and if every one or two would do that, the later site is turned away too. It takes a miss beyond the search's limits first.
+- Should a move between two backups be allowed if it frees room for one site ahead, but takes a later one's on the other satellite? It is, since the ticket says that the first gain or loss decides. That's taken as what it means by the room that the plan needs.
 
 ## Rules that must always hold
 1. No dish is sent to a satellite that doesn't clear its recorded horizon by the required margin, even where the obstruction spans north.
@@ -13,7 +11,7 @@
 4. Every affected site appears in the plan exactly once, with either an assignment or a reason.
 5. No site is turned away from a satellite because a site of lower priority took the room. The sites after a site have no say in whether it's assigned, or in its prospects.
 6. A site is only told that it needs a visit, a part or a mast if it does.
-7. Within the limit that README.md gives, no site is told to buy capacity on a satellite when work at the site would be enough to use it. That's about each prospect, and not about which comes first.
+7. Within the search's limits, which README.md gives, no site is told to buy capacity on a satellite when work at the site would be enough to use it. That's about each prospect, and not about which comes first.
 8. When a prospect doesn't list capacity, the site and every assigned site ahead of it can really fit. At any size that's a promise: once the site has a survey by which that satellite works, and nothing else has changed, the plan at the same margin assigns it, to that satellite or another. That covers a visit too, and a survey by which other satellites also work.
 9. Only engineers change satellites, priorities and bandwidths, only admins see or close accounts, and strangers see nothing.
 10. Once a token has been replaced, it changes nothing, even by a request that had already begun.
@@ -25,10 +23,11 @@
 16. Sites that aren't wanted have no say in an upgrade's `jobs`, `purchases`, `cost` or `dark`.
 17. An upgrade lists nothing unless it gains a wanted site, and loses none ahead of that one.
 18. Each job's site ends up assigned. In a plan of the wanted sites alone, it's on a satellite that it couldn't use before.
-19. In an upgrade, priority comes before money. Within the limit that README.md gives, each wanted site is served if any upgrade serves it with the served sites ahead, at the least cost and then with the fewest jobs.
+19. In an upgrade, priority comes before money. Within an upgrade's own limit, which README.md gives, each wanted site is served if any upgrade serves it with the served sites ahead, at the least cost and then with the fewest jobs.
 20. A move changes the site and both satellites together, or changes nothing.
 21. Moves never change the satellites' total spare capacity, even when they're repeated or made at once.
-22. Rule 5 holds across a move. If the plan for the satellite that's being left, at the move's margin, assigns a site ahead of the one that moves, it still does afterwards.
+22. Rule 5 holds across a move to a backup. If the failed satellite's plan, at the move's margin, assigns a site ahead of the one that moves, it still does afterwards. The exception is a move between two backups by which a site further ahead gains a place.
+23. A move home, onto the failed satellite, is never refused for `priority`.
 
 ## Other rules
 - A site needs a visit if its dish has no survey, or its survey leaves out the satellite's direction. An unrecorded direction is never taken for open sky. Turning an assigned dish toward its new satellite isn't a visit.
@@ -38,7 +37,8 @@
 - A site gets all that it needs from one satellite, or nothing. A smaller site further down the order may then use what it couldn't.
 - A plan reserves nothing. `spare_kbps` only changes by a move, or when an engineer enters it. Adding, correcting or removing a site changes no satellite.
 - A move gives back what the site needs now, even if that has been corrected since it arrived.
-- In a move, the satellite that's being left stands for the one that failed. Whether the new one is working is for the engineer to know.
+- Nothing records which satellite has failed, so a move's `failed_id` is taken on trust. Whether the new one is working is for the engineer to know, and any move onto the named one is a move home, wherever the site began.
+- A `failed_id` of null is a bad one, and not one that's left out. If `satellite_id` is unknown too, that's the field that's named.
 - Clearing the horizon by exactly the margin is enough.
 - An arc includes both of its ends, and where arcs meet or overlap the highest counts. 0 and 360 are the same direction.
 - An arc with no width is refused, since 90 to 90 could mean a pole or the whole horizon. The whole horizon is 0 to 360.
@@ -47,7 +47,7 @@
 - A satellite's bands share one spare capacity.
 - Within a priority, the site that was entered first goes first.
 - A site may be put on a different satellite to make room for a later one, but never loses its place to it.
-- A site that's turned away stays turned away. If moves for a later site would show that it could have fitted after all, which only happens beyond the search's limit, those moves aren't made.
+- A site that's turned away stays turned away. If moves for a later site would show that it could have fitted after all, which only happens beyond the search's limits, those moves aren't made.
 - Moves are still made if they only show room on a satellite that an earlier site can't use yet. Its prospect then keeps `capacity`, though the plan's figures show the room.
 - A site's easiest prospect has the fewest needs. Among those, capacity comes before a visit, then a part, then a mast, and a smaller shortfall before a larger one. A tie goes to the satellite that was entered first.
 - So work for one satellite doesn't come before capacity on another. Sites that are judged alone compete for the same room, and where it's short, most such jobs would leave their site dark.

@@ -33,7 +33,7 @@ To price the work:
 
 That lists one job, a mast at the clinic that gains 2.50 degrees, for 1000. Or, to move the clinic as it stands:
 
-    api /sites/1/move --json '{"satellite_id": 2, "margin": 2}'
+    api /sites/1/move --json '{"satellite_id": 2, "margin": 2, "failed_id": 1}'
 
 ## Routes
 
@@ -81,9 +81,9 @@ A miss never overloads a satellite, or breaks a prospect's promise.
 
 ## Moves
 
-A request needs `satellite_id`, which needn't be the one that the plan shows, and `margin`. The site's `needed_kbps` comes off that satellite's `spare_kbps`, and is added to the old one's. The answer has `site`, `from` and `to`, as they are afterwards. `PATCH` and `DELETE` of a site are for correcting records, and change no satellite.
+A request needs `satellite_id`, which needn't be the one that the plan shows, and `margin`. It should also have `failed_id`, the satellite that failed, which only affects `priority`. The site's `needed_kbps` comes off that satellite's `spare_kbps`, and is added to the old one's. The answer has `site`, `from` and `to`, as they are afterwards. `PATCH` and `DELETE` of a site are for correcting records, and change no satellite.
 
-A move that isn't allowed changes nothing, and gets 409 with the first `code` that applies:
+An unknown site gets 404, and then a bad or unknown `failed_id` gets 400. A move that isn't allowed changes nothing, and gets 409 with the first `code` that applies:
 
 | Code | Why |
 |-|-|
@@ -92,9 +92,16 @@ A move that isn't allowed changes nothing, and gets 409 with the first `code` th
 | `visit`, `part`, `mast` | The site needs that for the satellite |
 | `capacity` | The satellite's `spare_kbps` is less than the site needs |
 | `over_limit` | The old satellite's `spare_kbps` would pass 1,000,000,000 |
-| `priority` | The old satellite's plan, at that margin, assigns a site ahead of this one, and wouldn't after the move. The message gives its id |
+| `priority` | A site ahead would lose its place, as follows. The message gives its id |
 
-- Within the search's limit, the moves that a plan shows can be made in any order. Beyond it, one of them may get `priority` because the next plan would miss a tight fit. Move the site ahead first.
+`priority` is judged by the failed satellite's plan alone, at that margin, before and after the move. Only its sites that are ahead of the moving one count, by priority and then id.
+- A move off the failed satellite gets it if any of them loses its place.
+- A move between two others gets it if the first of them to gain or lose a place loses it.
+- A move onto the failed satellite is a move home, and never gets it.
+
+**Without `failed_id`, the satellite that's being left is taken to have failed,** which is only right for a site's first move. A move between two backups can then take the room that a clinic on the failed satellite needs, and a move home can be refused because of a site on the backup.
+
+- If a plan's sites are within the search's limits, the moves that it shows can be made in any order. Beyond them, one may get `priority` because the next plan would miss a fit. Move the site ahead first. A move may also cost a later site its place in the next plan, so it's safest to keep to the first plan, in its order.
 - Moves take turns, and wait in the plans' queue. One is judged again if its site, a site ahead or a satellite changes meanwhile. If that goes on for a minute, it gets 503.
 
 ## Upgrades
@@ -143,7 +150,7 @@ Proved of the planner, for any sites, surveys, satellites and margin that it's g
 - If a prospect lists capacity, the satellite has no room beside the sites ahead, as they're placed in a plan that ends at this site.
 - Each list of work has exactly the sites with that need, once each and in the plan's order, with the first prospect's satellite and `short_by`. So a visit, a part or a mast that's listed is really needed for that satellite, and `short_by` is exact there too.
 
-It isn't proved that rearranging the sites ahead wouldn't make room. Beyond the search's limit it sometimes would, so a priority site that could fit may be turned away while a later one is assigned.
+It isn't proved that rearranging the sites ahead wouldn't make room. Beyond the search's limits it sometimes would, so a priority site that could fit may be turned away while a later one is assigned.
 
 Proved of an upgrade, at any size:
 - Its `plan` is the planner's for the surveys and satellites with exactly its jobs and purchases applied, so all of the above holds of it. That counts on no site having two jobs, which is only tested.
@@ -158,21 +165,23 @@ Proved of a move, at any size:
 - Its answer has the site on the new satellite, with exactly its bandwidth taken from that one's spare capacity and added to the old one's, and nothing else changed. So the satellites' total stays the same.
 - The new satellite shares a band with the dish, and clears the recorded horizon by the margin.
 - Of the codes up to `over_limit`, it gets the first that applies. If none does, it's either made or gets `priority`.
-- It then gets `priority` exactly when a site ahead would lose its place in the old satellite's plan. Only comparing the two plans is proved. Picking out the sites ahead, giving the second plan the new spare capacities, and naming the site are only tested.
+- A move home never gets `priority`.
+- Any other then gets it exactly when the rules under Moves say so, and names the first site to lose its place. Only comparing the two plans is proved. Reading `failed_id`, picking out the sites ahead, and giving the second plan the new spare capacities are only tested.
 
-Nothing is proved about the sites after the one that moves. Beyond the search's limit, even a move that the plan shows may cost one of them its place, as REVIEWS.md describes.
+Nothing is proved about the sites after the one that moves, or about a site ahead that the plan has missed.
 
 All of those proofs start from the rows once they're loaded, and stop before the JSON. They're about an answer that's returned, and don't rule out a panic or a timeout, which fails the request.
 
 Proved of the server: every route but `GET /healthz` is set up to require a token.
 
 Only tested:
-- That the search for room misses nothing within its limit, for assignments and for prospects. It's compared with trying every way on small networks, and with exact models on large ones of one bandwidth. What it proposes is checked on every call, so the rules above hold regardless.
-- That the search misses little beyond its limit. On drawn islands it has to serve a set number of sites, and list capacity for no more than a set number of prospects.
+- That the search for room misses nothing within its limits, for assignments and for prospects. It's compared with trying every way for 10 sites of any bandwidths and 30 of two, and with exact models on large islands of one bandwidth. What it proposes is checked on every call, so the rules above hold regardless.
+- That it finds the room that one or two moves would make, against trying every pair of moves on islands of 200 sites.
+- That the search misses little beyond its limits. On drawn islands it has to serve a set number of sites, and list capacity for no more than a set number of prospects.
 - That an upgrade serves the right sites at the least cost within its limit, against trying every way. At 80 sites on 3 alternatives, its cost is compared with the exact least for the sites that it serves.
 - That sites that aren't wanted have no say in an upgrade, that a job's site ends up on a satellite that it couldn't use before, the order of the lists, and `dark` and `displaced`.
 - Saving and loading the data, and the JSON. After random changes through the routes, the server's plans, lists and upgrades have to equal those made from a copy of what was entered.
-- That a move is saved whole or not at all, and only once, through races, crashes and lost replies. Random moves through the route have to match making them by hand, and on small islands a plan's moves are made in random orders.
+- That a move is saved whole or not at all, and only once, through races, crashes and lost replies. Random moves through the route have to match making them by hand, and on small islands a plan's moves are made in random orders. However stores move about in an outage, its clinics have to get a place, and every site has to get home.
 - Checking a token, that one changes nothing once it's replaced or its account is closed, that only `ADMIN_TOKEN` signs in as account 1, listing and closing accounts, what each role may do, requests that race, and the queue for plans.
 - Size. At the quotas (2,000 sites, 720 arcs each and 50 satellites) a script works the main rules out again from the built server's replies. There a plan was measured at 1 to 3 seconds, and the server at about 400 MB. Another script times plans on islands that are made to draw the search out, and the slowest took 3 to 6 seconds. An upgrade at the quotas took 2 to 13 seconds, and the server 560 MB with two at once. A script enters one and compares the plans. On the slowest islands one took 20 seconds, in slow/crowded_upgrades.py, which the gate doesn't run. A move at the quotas took 1 to 3 seconds, and up to 14 on the slowest islands, since it may make two plans.
 

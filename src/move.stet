@@ -10,7 +10,7 @@ pub data Move is Json { site: Site, from: Satellite, to: Satellite }
 
 pub type Refusal = already_there | too_low | needs(Need) | over_limit | displaces(Site)
 
-// `ahead` has the sites that come before this one in the plan for `from`. Later ones have no say in
+// `ahead` has the failed satellite's sites that come before this one. Later ones have no say in
 // whether those are assigned, so they're left out of the plans that are made here.
 pub fn make(
   dish: Dish,
@@ -67,7 +67,8 @@ pub fn make(
   }
 
   moved = judged_alone(dish, from, to, margin)
-  if first_displaced(moved, ahead, satellites, margin) is some(site) {
+  if to.id != failed_id
+      and first_displaced(moved, failed_id, ahead, satellites, margin) is some(site) {
     fail Refusal.displaces(site)
   }
 
@@ -90,29 +91,36 @@ fn judged_alone(dish: Dish, from: Satellite, to: Satellite, margin: Elevation) -
   }
 }
 
-// The first of these sites that's assigned today, and wouldn't be after the move.
+// The first of these sites that's assigned today, and wouldn't be after the move. A move between
+// two backups also frees room, so there it's none if an earlier site gains a place.
 fn first_displaced(
   moved: Move,
+  failed_id: Int,
   ahead: [Dish],
   satellites: [Satellite],
   margin: Elevation,
 ) -> Site? {
   require plan.has_distinct_ids(satellites)
 
-  claim if plan.make(ahead, satellites, moved.from.id, margin) returns today {
-    (result is none) == keeps_every_place(
+  claim if plan.make(ahead, satellites, failed_id, margin) returns today {
+    is_verdict(
+      result,
       today,
-      plan.make(ahead, moved.applied_to(satellites), moved.from.id, margin),
+      plan.make(ahead, moved.applied_to(satellites), failed_id, margin),
+      despite_gains: moved.from.id == failed_id,
     )
   }
 
-  after = plan.make(ahead, moved.applied_to(satellites), moved.from.id, margin).sites
+  after = plan.make(ahead, moved.applied_to(satellites), failed_id, margin).sites
 
   // A plan can take seconds, so today's is only made if it could matter.
   if after.all(entry => entry.outcome is :assigned(_)) { return none }
 
-  for turn, today in plan.make(ahead, satellites, moved.from.id, margin).sites {
-    if today.outcome is :assigned(_) and after[turn].outcome is :unassigned(_) { return today.site }
+  for turn, today in plan.make(ahead, satellites, failed_id, margin).sites {
+    had_place = today.outcome is :assigned(_)
+    has_place = after[turn].outcome is :assigned(_)
+    if had_place and not has_place { return today.site }
+    if has_place and not had_place and moved.from.id != failed_id { return none }
   }
 
   none
@@ -171,6 +179,11 @@ spec fn is_first_to_lose(site: Site, today: Plan, after: Plan, despite_gains: Bo
         and (despite_gains or not gains_place(today, after, earlier))
     }
   }
+}
+
+spec fn is_verdict(displaced: Site?, today: Plan, after: Plan, despite_gains: Bool) -> Bool {
+  if displaced is some(site) { return is_first_to_lose(site, today, after, despite_gains) }
+  only_loses_to_earlier(today, after) and (not despite_gains or keeps_every_place(today, after))
 }
 
 spec fn first_refusal(dish: Dish, from: Satellite, to: Satellite, margin: Elevation) -> Refusal? {

@@ -57,25 +57,26 @@ data Facts {
 }
 
 fn load(caller: Reader, edit tx: Tx, site_id: Int, asked: Destination) -> Facts {
-  site = error.found(tx.find<Site>(access.sites(caller), site_id))
-  var (satellites, rows) = plans.load(caller, edit tx, site.satellite_id)
-  to = error.check_field(
-    "satellite_id",
-    with_id(satellites, asked.satellite_id),
-    "isn't a satellite's id",
-  )
-  from = with_id(satellites, site.satellite_id) else panic("a site's satellite exists")
-  failed = error.check_field(
-    "failed_id",
-    asked.failed_satellite(from, satellites),
-    "isn't a satellite's id",
-  )
-  mover = rows.first_where(row => row.site == site) else panic("the site uses that satellite")
+  [mover] = plans.load_dishes(caller, edit tx, "site.id = {site_id}") else fail error.not_found()
+  satellites = plans.load_satellites(caller, edit tx)
+  from = with_id(satellites, mover.site.satellite_id) else panic("a site's satellite exists")
+  to = named_by("satellite_id", with_id(satellites, asked.satellite_id))
+  failed_id = named_by("failed_id", asked.failed_satellite(from, satellites)).id
+
+  // No other site has a say in a move home.
+  if to.id == failed_id {
+    return Facts { mover, from, to, failed_id, ahead: [], satellites }
+  }
 
   // The surveys are too large to copy. They're sorted so that two loads can be compared.
-  rows.retain(row => row.site.rank() < site.rank())
-  rows.sort_by(row => row.site.rank())
-  Facts { mover, from, to, failed_id: failed.id, ahead: rows, satellites }
+  var ahead = plans.load_dishes(caller, edit tx, "site.satellite_id = {failed_id}")
+  ahead.retain(row => row.site.rank() < mover.site.rank())
+  ahead.sort_by(row => row.site.rank())
+  Facts { mover, from, to, failed_id, ahead, satellites }
+}
+
+fn named_by(field: Str, found: Satellite?) -> Satellite {
+  error.check_field(field, found, "isn't a satellite's id")
 }
 
 fn with_id(satellites: [Satellite], id: Int) -> Satellite? {

@@ -77,14 +77,20 @@ pub fn DishRow.dish(self) -> Dish {
 }
 
 // Every satellite, and the sites that use this one.
-pub fn load(caller: Reader, edit tx: Tx, id: Int) -> (List<Satellite>, List<DishRow>) {
-  all_satellites = tx.all<Satellite>("select * from {access.satellites(caller)} order by id")
-  if not all_satellites.any(satellite => satellite.id == id) { fail error.not_found() }
+fn load(caller: Reader, edit tx: Tx, id: Int) -> (List<Satellite>, List<DishRow>) {
+  satellites = load_satellites(caller, edit tx)
+  if not satellites.any(satellite => satellite.id == id) { fail error.not_found() }
+  (satellites, load_dishes(caller, edit tx, "site.satellite_id = {id}"))
+}
 
-  affected = tx.all<DishRow>("""
+pub fn load_satellites(caller: Reader, edit tx: Tx) -> List<Satellite> {
+  tx.all<Satellite>("select * from {access.satellites(caller)} order by id")
+}
+
+pub fn load_dishes(caller: Reader, edit tx: Tx, condition: sql.Fragment<DishRow>) -> List<DishRow> {
+  tx.all<DishRow>("""
     select site.*, survey.findings
     from {access.sites(caller)} left join {access.surveys(caller)} on survey.site_id = site.id
-    where site.satellite_id = {id}
+    where {condition}
     """)
-  (all_satellites, affected)
 }
