@@ -1134,6 +1134,18 @@ test "when sites race for too little room, the first in the plan's order get it"
   })
 }
 
+test "when stores on several satellites race for a clinic's backup, its room is left" {
+  with_server(() => {
+    add_main_and_ku(200, [site_json("Clinic", "critical")])
+    for name in ["East", "West"] { _ = add("/satellites", satellite_json(name, `["ka"]`)) }
+    stores = [1, 3, 4].map(id => add_surveyed(site_json("Store {id}", satellite_id: id)))
+
+    answers = tasks.map_index(3, i => try_move(stores[i], 2, failed_id: 1))
+    expect answers.sorted() == ["moved", "priority", "priority"]
+    expect try_move(1, 2, failed_id: 1) == "moved"
+  })
+}
+
 test "a move is judged again if a survey changes before it's saved" {
   (surveyed_id, bands, code) = each((2, `["c"]`, "part"), (1, `["ku"]`, "priority"))
   with_server(() => {

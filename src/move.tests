@@ -174,3 +174,28 @@ test "a move is stopped just when entering it by hand would cost a site ahead it
 
   expect answers.size == 2
 }
+
+test "between two backups, the first site ahead to gain or lose a place decides" {
+  var rng = random.new(3), answers_with_a_loss = Set<Bool>()
+  for _ in 0..500 {
+    (ahead, satellites) = draw_island(edit rng, 8, 3)
+    var mover = dish(8, 1 + rng.below(50), found: survey(Band.all))
+    mover.site.satellite_id = 2
+    moved = judged_alone(mover, satellites[1], satellites[2], 5) catch _ { continue }
+
+    today = assigned_ids(ahead, satellites)
+    after = assigned_ids(ahead, [satellites[0], moved.from, moved.to, satellites[3]])
+    first_change = (today + after).filter(id => today.has(id) != after.has(id)).min()
+    if first_change is some(id) and today.has(id) {
+      expect make(mover, satellites[1], satellites[2], 1, ahead, satellites, 5) fails :displaces(
+        site
+      ) and site.id == id
+      answers_with_a_loss.add(false)
+    } else {
+      expect make(mover, satellites[1], satellites[2], 1, ahead, satellites, 5) == moved
+      if today.any(id => not after.has(id)) { answers_with_a_loss.add(true) }
+    }
+  }
+
+  expect answers_with_a_loss.size == 2
+}

@@ -50,9 +50,9 @@ def timed_upgrade(offers, limit):
     return upgrade
 
 
-def timed_move(site_id, satellite_id, status=200):
+def timed_move(site_id, satellite_id, status=200, **fields):
     began = time.monotonic()
-    reply = call("POST", f"/sites/{site_id}/move", {"satellite_id": satellite_id, "margin": MARGIN}, status)
+    reply = call("POST", f"/sites/{site_id}/move", {"satellite_id": satellite_id, "margin": MARGIN, **fields}, status)
     print(f"a move took {time.monotonic() - began:.1f} s, and got {status}")
     return reply
 

@@ -47,5 +47,11 @@ def main():
     assert timed_move(hotel, wanted["id"])["to"]["spare_kbps"] == 10**8 - wanted["spare_kbps"]
     assert [site for site, _ in assignments()] == served
 
+    # From there it can't take all of another satellite, since the room that it frees is out of sight.
+    call("PATCH", f"/satellites/{wanted['id']}", {"elevation": 0})
+    call("PATCH", "/satellites/3", {"spare_kbps": wanted["spare_kbps"]})
+    assert timed_move(hotel, 3, 409, failed_id=1)["code"] == "priority"
+    assert timed_move(hotel, 1, failed_id=1)["site"]["satellite_id"] == 1
+
 
 with_server(main)
