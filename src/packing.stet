@@ -77,6 +77,8 @@ pub fn make_ways(
   var ways = List<List<Int?>?>.filled(spare_kbps.size, none)
   if kbps > start.room.sum() { return ways }
 
+  tries_two_moves = demands.size < max_sites_for_two_moves and spare_kbps.size <= few_satellites
+
   // The satellites share `is_dead_end`, so that they don't each search the same full ones. Where
   // all sites need the same bandwidth, that loses nothing.
   var is_dead_end = List.filled(spare_kbps.size, false), steps_left = unload_steps
@@ -96,15 +98,14 @@ pub fn make_ways(
       layout.repack([], left_to_others, steps_to_make_way(demands.size + 1, spare_kbps.size))
     }
 
-    effort += layout.effort
-    if layout.room[satellite] >= 0 and layout.passes_over_none(spare_kbps) {
-      ways[satellite] = layout.places
-    } else if demands.size < max_sites_for_two_moves and spare_kbps.size <= few_satellites {
-      var nearby = Layout { ..start, effort: 0 }
-      nearby.room[satellite] -= kbps
-      if nearby.fit_by_moving(2, spare_kbps) { ways[satellite] = nearby.places }
-      effort += nearby.effort
+    if layout.room[satellite] >= 0 { ways[satellite] = layout.places }
+    if tries_two_moves and (ways[satellite] is none or not layout.passes_over_none(spare_kbps)) {
+      layout = Layout { ..start, effort: layout.effort }
+      layout.room[satellite] -= kbps
+      if layout.fit_by_moving(2, spare_kbps) { ways[satellite] = layout.places }
     }
+
+    effort += layout.effort
   }
 
   ways
