@@ -38,6 +38,7 @@
 - A plan reserves nothing. `spare_kbps` only changes by a move, or when an engineer enters it. Adding, correcting or removing a site changes no satellite.
 - A move gives back what the site needs now, even if that has been corrected since it arrived.
 - Nothing records which satellite has failed, so a move's `failed_id` is taken on trust. Whether the new one is working is for the engineer to know, and any move onto the named one is a move home, wherever the site began.
+- A move keeps no room for a site that still needs work, or that's on any satellite but the failed one. So afterwards such a site's prospect may list `capacity`, or its own satellite's plan may turn it away.
 - A `failed_id` of null is a bad one, and not one that's left out. If `satellite_id` is unknown too, that's the field that's named.
 - Clearing the horizon by exactly the margin is enough.
 - An arc includes both of its ends, and where arcs meet or overlap the highest counts. 0 and 360 are the same direction.
