@@ -1,9 +1,5 @@
 # Notes
 
-## Open questions for the owner
-- Should one or two moves be made for a site even if they'd leave room for an earlier one that the search missed? The ticket's rule for the first 200 sites has no exception, but the later site would then be taking the earlier one's room, which rule 5 forbids. So other moves are tried, and if every one or two would do that, the later site is turned away too. It takes a miss beyond the search's limits first.
-- Should a move between two backups be allowed if it frees room for one site ahead, but takes a later one's on the other satellite? It is, since the ticket says that the first gain or loss decides. That's taken as what it means by the room that the plan needs.
-
 ## Rules that must always hold
 1. No dish is sent to a satellite that doesn't clear its recorded horizon by the required margin, even where the obstruction spans north.
 2. No dish is sent to the satellite that failed, or to a band that the dish or the satellite lacks.
@@ -26,7 +22,7 @@
 19. In an upgrade, priority comes before money. Within an upgrade's own limit, which README.md gives, each wanted site is served if any upgrade serves it with the served sites ahead, at the least cost and then with the fewest jobs.
 20. A move changes the site and both satellites together, or changes nothing.
 21. Moves never change the satellites' total spare capacity, even when they're repeated or made at once.
-22. Rule 5 holds across a move to a backup. If the failed satellite's plan, at the move's margin, assigns a site ahead of the one that moves, it still does afterwards. The exception is a move between two backups by which a site further ahead gains a place.
+22. Rule 5 holds across a move to a backup. If the failed satellite's plan, at the move's margin, assigns a site ahead of the one that moves, it still does afterwards. The exception is a move between two backups, where the first site ahead to gain or lose a place decides, even if a later one then loses its room on the other satellite.
 23. A move home, onto the failed satellite, is never refused for `priority`.
 
 ## Other rules
@@ -48,7 +44,7 @@
 - A satellite's bands share one spare capacity.
 - Within a priority, the site that was entered first goes first.
 - A site may be put on a different satellite to make room for a later one, but never loses its place to it.
-- A site that's turned away stays turned away. If moves for a later site would show that it could have fitted after all, which only happens beyond the search's limits, those moves aren't made.
+- A site that's turned away stays turned away. If moves for a later site would show that it could have fitted after all, which only happens beyond the search's limits, those moves aren't made. If no others would do, the later site is turned away too.
 - Moves are still made if they only show room on a satellite that an earlier site can't use yet. Its prospect then keeps `capacity`, though the plan's figures show the room.
 - A site's easiest prospect has the fewest needs. Among those, capacity comes before a visit, then a part, then a mast, and a smaller shortfall before a larger one. A tie goes to the satellite that was entered first.
 - So work for one satellite doesn't come before capacity on another. Sites that are judged alone compete for the same room, and where it's short, most such jobs would leave their site dark.
