@@ -80,6 +80,10 @@ fn survey_json(bands: Str = `["ku"]`, arcs: Str = open_sky) -> Text {
 // Returns the id of what was added.
 fn add(path: Str, body: Str) -> Int { admin().post(path, body).int_at("id") }
 
+fn ids_in(page: Reply) -> List<Int> {
+  List.filled_by(page.int_at("items.size"), at => page.int_at("items.{at}.id"))
+}
+
 // ## Accounts
 
 test "only admins hand out tokens, and a new token ends the last one" {
@@ -166,11 +170,8 @@ test "accounts come in pages, in order of id" {
   test_db.run(main, database.Migrations.steps, inserts: [many], () => {
     first = admin().get("/accounts")
     second = admin().get("/accounts?after={first.text_at("next")}")
-    ids = [first, second].map(
-      page => List.filled_by(page.int_at("items.size"), at => page.int_at("items.{at}.id"))
-    )
-
-    expect ids == [List.filled_by(100, at => 1 + at), List.filled_by(50, at => 101 + at)]
+    expect ids_in(first) == List.filled_by(100, at => 1 + at)
+    expect ids_in(second) == List.filled_by(50, at => 101 + at)
   })
 }
 
@@ -369,6 +370,32 @@ test "a site with an impossible value or a used name is refused" {
         expect reply.status() == 400 and reply.text_at("field") == field
       }
     }
+  })
+}
+
+test "names are compared as they're spelled, and measured in characters" {
+  with_server(() => {
+    _ = add("/satellites", satellite_json("Main"))
+    names: List<Text> = ["Apia", "apia", "ā".repeat(100)]
+    for name in names {
+      expect admin().post("/sites", site_json(name)).status() == 201
+    }
+
+    reply = admin().post("/sites", site_json("ā".repeat(101)))
+    expect reply.status() == 400 and reply.text_at("field") == "name"
+  })
+}
+
+test "the next page of sites follows on, even if the last site that was shown has been removed" {
+  with_server(() => {
+    _ = add("/satellites", satellite_json("Main"))
+    ids = List.filled_by(101, at => add("/sites", site_json("Site {at}")))
+    first = admin().get("/sites")
+    expect ids_in(first) == ids[..100]
+
+    expect admin().delete("/sites/{ids[99]}").status() == 204
+    second = admin().get("/sites?after={first.text_at("next")}")
+    expect ids_in(second) == [ids[100]] and not second.body.contains(`"next"`)
   })
 }
 
@@ -634,6 +661,11 @@ const form_json: Str = """
   "offers": [\{"satellite_id": 2, "price": 400, "max_mbps": 10}]}
   """
 
+fn form_with_offers_on(satellite_ids: [Int]) -> Text {
+  offers = satellite_ids.map(satellite_id => Offer { satellite_id, price: 400, max_mbps: 10 })
+  json.encode(samples.form(offers))
+}
+
 fn add_three_sites() {
   _ = add("/satellites", satellite_json("Main"))
   _ = add("/satellites", satellite_json("Ku", `["ku"]`, azimuth: "0", spare_kbps: 3000))
@@ -713,6 +745,20 @@ test "an upgrade takes a satellite that exists, and names a field that's missing
       reply = admin().post(upgrade_path, form_json.replace(good, bad))
       expect reply.status() == 400 and reply.text_at("field") == field
     }
+  })
+}
+
+test "offers are checked after the path, and even one on the failed satellite can't be repeated" {
+  with_server(() => {
+    add_main_and_ku(5000, [site_json("Store", "normal", 2000)])
+    expect admin().post("/satellites/3/upgrade", form_with_offers_on([4])).status() == 404
+
+    once = admin().post(upgrade_path, form_with_offers_on([1]))
+    expect once.status() == 200 and once.int_at("cost") == 0
+
+    twice = admin().post(upgrade_path, form_with_offers_on([1, 1]))
+    expect twice.status() == 400 and twice.text_at("field") == "offers[1].satellite_id"
+    expect twice.text_at("error") == "offers[1].satellite_id: is already offered"
   })
 }
 
@@ -822,6 +868,17 @@ test "correcting or removing a site that has moved changes no satellite" {
     expect admin().patch("/sites/2", `{"satellite_id": 1}`).status() == 200
     expect spares() == [500, 9500]
     expect admin().delete("/sites/2").status() == 204 and spares() == [500, 9500]
+  })
+}
+
+test "a move carries what the site needs now, even if that was corrected after its last move" {
+  with_server(() => {
+    add_main_and_ku(2000, [site_json("Clinic", "critical", 2000)])
+    other = add("/satellites", satellite_json("Other", azimuth: "0", spare_kbps: 5000))
+    expect try_move(1, 2, failed_id: 1) == "moved"
+    expect admin().patch("/sites/1", `{"needed_kbps": 500}`).status() == 200
+    expect spares() == [2000, 0, 5000]
+    expect try_move(1, other, failed_id: 1) == "moved" and spares() == [2000, 500, 4500]
   })
 }
 
@@ -944,6 +1001,19 @@ test "a bad or unknown failed_id is named, after an unknown site and before any 
   })
 }
 
+test "an unknown satellite_id is named before failed_id, and a bad margin before an unknown site" {
+  with_server(() => {
+    add_main_and_ku(5000, [site_json("Store", "normal", 2000)])
+    for (field, site_id, body) in [
+      ("satellite_id", 1, move_json(3, failed_id: 4)),
+      ("margin", 2, move_json(2, "91", failed_id: 1)),
+    ] {
+      reply = admin().post("/sites/{site_id}/move", body)
+      expect reply.status() == 400 and reply.text_at("field") == field
+    }
+  })
+}
+
 test "a store can't take a clinic's room by way of a third satellite" {
   ku_kbps = each(2000, 4000)
   with_server(() => {
@@ -976,6 +1046,39 @@ test "a move between two backups may cost a school its place, if a clinic gains 
     expect outcomes() == [needs_capacity, "assigned"]
     expect try_move(store, 2, failed_id: 1) == "moved"
     expect outcomes() == ["assigned", needs_capacity]
+  })
+}
+
+test "between backups, a clinic's gain outweighs a school's loss on the other satellite" {
+  ka_kbps = each(1000, 999)
+  with_server(() => {
+    add_main_and_ku(2000, [])
+    ka = add("/satellites", satellite_json("Ka", `["ka"]`, azimuth: "0", spare_kbps: ka_kbps))
+    _ = add_surveyed(site_json("Clinic", "critical", 3000), `["ka"]`)
+    school = add_surveyed(site_json("School", "high", 2000))
+    store = add_surveyed(site_json("Store", "normal", 2000, ka), `["ku", "ka"]`)
+    expect outcomes() == [needs_capacity, "assigned"]
+
+    reply = admin().post("/sites/{store}/move", move_json(2, failed_id: 1))
+    if ka_kbps == 1000 {
+      expect reply.status() == 200 and outcomes() == ["assigned", needs_capacity]
+    } else {
+      expect reply.status() == 409 and reply.text_at("code") == "priority"
+      expect reply.text_at("error") == "Site {school} comes first, and would lose its place."
+    }
+  })
+}
+
+test "any move onto the failed satellite is a move home, and still takes a band that works" {
+  with_server(() => {
+    _ = add("/satellites", satellite_json("Main", azimuth: "0", spare_kbps: 2000))
+    far = add("/satellites", satellite_json("Far", `["ku", "ka"]`, azimuth: "0", spare_kbps: 0))
+    _ = add_surveyed(site_json("Clinic", "critical", 2000, far))
+    store = add_surveyed(site_json("Store", "normal", 2000, far), `["ka"]`)
+    expect_refused("part", store, 1, failed_id: 1)
+
+    _ = admin().put("/sites/{store}/survey", survey_json(`["ku", "ka"]`))
+    expect try_move(store, 1, failed_id: 1) == "moved" and spares() == [0, 2000]
   })
 }
 
@@ -1441,6 +1544,10 @@ test "any moves have the same answers and effects as moves by hand" {
 }
 
 // ## Every route
+
+test "the health check takes no token" {
+  with_server(() => { expect anonymous().get("/healthz").status() == 200 })
+}
 
 test "an installer may look and survey, and a stranger may do nothing" {
   with_server(() => {
