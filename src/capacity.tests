@@ -1,4 +1,5 @@
 import random
+import ./samples { demand }
 
 test "a proposal is refused if it drops, adds or misplaces a site, or overloads a satellite" {
   budget = Budget {
@@ -111,8 +112,6 @@ test "among 200 sites on 4 satellites, no room is missed that one or two moves w
     }
   }
 }
-
-fn demand(kbps: Int, choices: [Int]) -> Demand { Demand { kbps, choices: copy choices } }
 
 // The hospital is too large for satellite 1, but trying it there hides the villages' way out.
 test "two villages make way for the 200th site" {

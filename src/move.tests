@@ -1,17 +1,6 @@
 import random
-import ./network { Band, NeededKbps, Priority, Survey }
-import ./samples { satellite, survey }
-
-// It uses satellite 1.
-fn dish(
-  id: Int,
-  needed_kbps: NeededKbps,
-  priority: Priority = :normal,
-  found: Survey? = survey(),
-) -> Dish {
-  site = Site { id, name: "Site {id}", satellite_id: 1, priority, needed_kbps }
-  Dish { site, survey: found }
-}
+import ./network { Band, Priority, Survey }
+import ./samples { dish, satellite, survey }
 
 test "a move takes the site's bandwidth from one satellite, and moving back undoes it" {
   (clinic, main, backup) = (dish(1, 100), satellite(1, spare_kbps: 7), satellite(2))

@@ -1,6 +1,5 @@
 import random
-
-fn demand(kbps: Int, choices: [Int]) -> Demand { Demand { kbps, choices: copy choices } }
+import ./samples { demand }
 
 fn proposed(demands: [Demand], spare_kbps: [Int], places: [Int?]) -> List<Int?>? {
   var effort = 0

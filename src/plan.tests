@@ -1,20 +1,10 @@
 import random
 import ./network { Kbps, NeededKbps, Priority }
-import ./samples { satellite, survey }
+import ./samples {
+  dish, failed_id, in_the_north, island_with_tight_school, level, satellite, survey,
+}
 import ./sky { Arc, Azimuth }
 import ./work
-
-const failed_id = 1
-
-fn dish(
-  id: Int,
-  needed_kbps: NeededKbps,
-  priority: Priority = :normal,
-  found: Survey? = survey(),
-) -> Dish {
-  site = Site { id, name: "Site {id}", satellite_id: failed_id, priority, needed_kbps }
-  Dish { site, survey: found }
-}
 
 // Each site in the plan's order, with its new satellite or its needs.
 fn outline(dishes: [Dish], alternatives: [Satellite], margin: Elevation = 5) -> Text {
@@ -78,15 +68,6 @@ test "a priority site behind a hill gets the one satellite that it can see" {
 }
 
 // ## Capacity, where the sites ahead could move
-
-// Each is due north, and their ids start at 2.
-fn in_the_north(offers: [(Band, Kbps)]) -> List<Satellite> {
-  List.filled_by(offers.size, at => satellite(at + 2, 0, [offers[at].0], offers[at].1))
-}
-
-fn level(bands: [Band], elevation: Elevation = 0) -> Survey {
-  Survey { bands: Set.of(bands), horizon: [Arc { from: 0, to: 360, elevation }] }
-}
 
 fn school(found: Survey? = level([:c])) -> Dish { dish(2, 80, :high, found) }
 
@@ -182,13 +163,9 @@ test "a part alone will do if sixty sites ahead could move aside, and then they 
   expect answers(after) == List<Text>.filled(60, "to 3") + ["to 2"]
 }
 
-// The school is the 17th site, and only just fits. L, S, C and X have the ids 2 to 5.
 fn plan_with_tight_school(found: Survey?, later: [Dish] = []) -> Plan {
-  ahead = List.filled_by(12, id => dish(id, 5000, :high, level([:l, :c, :x])))
-    + [dish(12, 1000, :high, level([:s, :c]))]
-    + List.filled_by(3, at => dish(13 + at, 7000, :high, level([:l, :c, :x])))
-  alternatives = in_the_north([(:l, 27_000), (:s, 2000), (:c, 25_000), (:x, 30_000)])
-  make(ahead + [dish(16, 2000, :high, found)] + later, alternatives, failed_id, 5)
+  (dishes, alternatives) = island_with_tight_school(found)
+  make(dishes + later, alternatives, failed_id, 5)
 }
 
 test "a school that's told a mast will do is assigned once it's built, whatever sites follow" {

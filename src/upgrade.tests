@@ -1,34 +1,21 @@
 import random
 import ./network { Kbps, NeededKbps, Priority, Survey }
 import ./order_form { Mbps, Price }
-import ./samples { form, satellite }
+import ./samples { dish, failed_id, form, in_the_north, island_with_tight_school, level, satellite }
 import ./sky { Arc, Azimuth, Elevation }
 
-const failed_id = 1
-
-// Each is due north, and their ids start at 2.
-fn in_the_north(spare: [(Band, Kbps)]) -> List<Satellite> {
-  List.filled_by(spare.size, at => satellite(at + 2, 0, [spare[at].0], spare[at].1))
-}
-
-fn level(bands: [Band], elevation: Elevation = 0) -> Survey {
-  Survey { bands: Set.of(bands), horizon: [Arc { from: 0, to: 360, elevation }] }
-}
-
-fn dish(id: Int, name: Str, priority: Priority, needed_kbps: NeededKbps, found: Survey?) -> Dish {
-  Dish { site: Site { id, name, satellite_id: failed_id, priority, needed_kbps }, survey: found }
-}
+fn named(name: Str, one: Dish) -> Dish { Dish { ..one, site: Site { ..one.site, name } } }
 
 fn clinic(kbps: NeededKbps, found: Survey? = level([:ku])) -> Dish {
-  dish(1, "Clinic", :critical, kbps, found)
+  named("Clinic", dish(1, kbps, :critical, found))
 }
 
 fn school(kbps: NeededKbps, found: Survey? = level([:ku])) -> Dish {
-  dish(2, "School", :high, kbps, found)
+  named("School", dish(2, kbps, :high, found))
 }
 
 fn store(kbps: NeededKbps, found: Survey? = level([:ku])) -> Dish {
-  dish(3, "Store", :normal, kbps, found)
+  named("Store", dish(3, kbps, :normal, found))
 }
 
 fn offer(satellite_id: Int, price: Price, max_mbps: Mbps) -> Offer {
@@ -142,8 +129,8 @@ test "a visit is the reason if one satellite takes it, and another too tall a ma
 
 test "sixty sites cost within 5% of the least, whatever unwanted sites follow them" {
   set_time_limit(120s)
-  wanted = List.filled_by(60, id => dish(id, "Site {id}", :high, [500, 2000][id % 2], level([:ku])))
-  others = List.filled_by(30, at => dish(60 + at, "Store {at}", :normal, 700, level([:ku, :ka])))
+  wanted = List.filled_by(60, id => dish(id, [500, 2000][id % 2], :high, level([:ku])))
+  others = List.filled_by(30, at => dish(60 + at, 700, :normal, level([:ku, :ka])))
   (alternatives, offers) = (in_the_north([(:ku, 20_000), (:ka, 30_000)]), [offer(2, 400, 100)])
   alone = upgrade_of(wanted, alternatives, form(offers))
   expect not places(alone.plan).has(none) and 14_500 <= alone.cost <= 15_225
@@ -152,13 +139,8 @@ test "sixty sites cost within 5% of the least, whatever unwanted sites follow th
   expect Upgrade { ..beside, plan: alone.plan, displaced: [] } == alone
 }
 
-// The school is the 17th site, and only just fits.
 test "a school that's told a mast will do gets one" {
-  dishes = List.filled_by(12, id => dish(id, "Site {id}", :high, 5000, level([:l, :c, :x])))
-    + [dish(12, "Site 12", :high, 1000, level([:s, :c]))]
-    + List.filled_by(3, at => dish(13 + at, "Hotel {at}", :high, 7000, level([:l, :c, :x])))
-    + [dish(16, "School", :high, 2000, level([:l, :s], 27))]
-  alternatives = in_the_north([(:l, 27_000), (:s, 2000), (:c, 25_000), (:x, 30_000)])
+  (dishes, alternatives) = island_with_tight_school(level([:l, :s], 27))
   upgrade = upgrade_of(dishes, alternatives)
   expect upgrade.cost == 1000 and upgrade.dark.is_empty()
 }
@@ -190,7 +172,7 @@ fn draw_island(edit rng: random.Rng, sites: Int, satellites: Int) -> Island {
 
     found = Survey { bands: Set.of(rng.sample(Band.all[2..], 1 + rng.below(2))), horizon }
     kbps = NeededKbps(unit * (1 + rng.below(3000 / unit)))
-    dish(id, "Site {id}", Priority.all[3 * id / sites], kbps, found)
+    dish(id, kbps, Priority.all[3 * id / sites], found)
   })
 
   var offers = List<Offer>()
