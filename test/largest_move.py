@@ -2,8 +2,8 @@
 """Fills the built server to its quotas, and moves the sites that have the most others ahead of them."""
 from concurrent.futures import ThreadPoolExecutor
 
-from built_server import PLAN, SATELLITES, SITES, call, timed_move, with_server
-from largest import BANDS, new_satellite, new_site, new_survey
+from built_server import PLAN, call, timed_move, with_server
+from full_island import BANDS, add_satellites_and_sites, add_surveys
 
 OPEN_SKY = {"bands": BANDS, "horizon": [{"from": 0, "to": 360, "elevation": 0}]}
 
@@ -18,11 +18,8 @@ def assignments():
 
 
 def main():
-    satellites = [call("POST", "/satellites", new_satellite(n), 201) for n in range(SATELLITES)]
-    sites = [call("POST", "/sites", new_site(n), 201) for n in range(SITES)]
-    pool = [new_survey() for _ in range(200)]
-    for site in sites:
-        call("PUT", f"/sites/{site['id']}/survey", pool[site["id"] % len(pool)])
+    satellites, sites = add_satellites_and_sites()
+    add_surveys(sites)
 
     # The plan's last site asks for all of one satellite.
     hotel, wanted = sites[-1]["id"], satellites[1]

@@ -1,7 +1,7 @@
 #!/usr/bin/env python3
 """Fills the built server to its quotas, checks an upgrade, and enters it to see that the plan follows."""
-from built_server import PLAN, SATELLITES, SITES, call, timed_upgrade, with_server
-from largest import new_satellite, new_site, new_survey, rng, short_by, works
+from built_server import PLAN, call, timed_upgrade, with_server
+from full_island import add_satellites_and_sites, add_surveys, rng, short_by, works
 
 
 def check_upgrade(alternatives, surveys):
@@ -39,13 +39,8 @@ def check_upgrade(alternatives, surveys):
 
 
 def main():
-    satellites = [call("POST", "/satellites", new_satellite(n), 201) for n in range(SATELLITES)]
-    sites = [call("POST", "/sites", new_site(n), 201) for n in range(SITES)]
-    pool = [new_survey() for _ in range(200)]
-    surveys = {site["id"]: pool[site["id"] % len(pool)] for site in sites}
-    for id, survey in surveys.items():
-        call("PUT", f"/sites/{id}/survey", survey)
-
+    satellites, sites = add_satellites_and_sites()
+    surveys = add_surveys(sites)
     check_upgrade(satellites[1:], surveys)
 
 
