@@ -10,6 +10,21 @@ pub data Move is Json { site: Site, from: Satellite, to: Satellite }
 
 pub type Refusal = already_there | too_low | needs(Need) | over_limit | displaces(Site)
 
+// The kind of a move decides what it may do to the sites ahead, in the failed satellite's plan.
+pub type Kind =
+  | off_failed       // None of them may lose its place.
+  | between_backups  // It frees room too, so the first of them to gain or lose a place decides.
+  | home             // It's onto the failed satellite, and they have no say.
+
+pub fn kind_of(from: Satellite, to: Satellite, failed_id: Int) -> Kind {
+  claim (result is :off_failed) == (from.id == failed_id and to.id != failed_id)
+  claim (result is :between_backups) == (from.id != failed_id and to.id != failed_id)
+  claim (result is :home) == (to.id == failed_id)
+
+  if to.id == failed_id { return :home }
+  if from.id == failed_id { :off_failed } else { :between_backups }
+}
+
 // `ahead` has the failed satellite's sites that come before this one. Later ones have no say in
 // whether those are assigned, so they're left out of the plans that are made here.
 pub fn make(
@@ -27,6 +42,10 @@ pub fn make(
   // The site's bandwidth goes from one satellite's spare to the other's, and nothing else changes.
   claim if succeeds { is_carried_over(result, dish.site, from, to) }
   claim if succeeds {
+    has_new_spares(result.applied_to(satellites), satellites, dish.site, to.id)
+  }
+
+  claim if succeeds {
     total_spare(result.applied_to(satellites)) == total_spare(satellites)
   }
 
@@ -35,20 +54,20 @@ pub fn make(
 
   // A move off the failed satellite costs no site ahead its place.
   claim if succeeds
-      and from.id == failed_id
+      and kind_of(from, to, failed_id) is :off_failed
       and plan.make(ahead, satellites, failed_id, margin) returns today {
     keeps_every_place(today, plan.make(ahead, result.applied_to(satellites), failed_id, margin))
   }
 
   // Nor does any other move to a backup, unless a site that's further ahead gains one.
   claim if succeeds
-      and to.id != failed_id
+      and kind_of(from, to, failed_id) is not :home
       and plan.make(ahead, satellites, failed_id, margin) returns today {
     only_loses_to_earlier(today, plan.make(ahead, result.applied_to(satellites), failed_id, margin))
   }
 
   // A move home is never refused for another site's sake.
-  claim if fails Refusal.displaces(_) { to.id != failed_id }
+  claim if fails Refusal.displaces(_) { kind_of(from, to, failed_id) is not :home }
 
   // A move gets the first refusal that applies. If none does, it's made unless a site ahead would
   // really lose its place.
@@ -62,13 +81,14 @@ pub fn make(
       named,
       plan.make(ahead, satellites, failed_id, margin),
       plan.make(ahead, refused.applied_to(satellites), failed_id, margin),
-      despite_gains: from.id == failed_id,
+      kind_of(from, to, failed_id),
     )
   }
 
   moved = judged_alone(dish, from, to, margin)
-  if to.id != failed_id
-      and first_displaced(moved, failed_id, ahead, satellites, margin) is some(site) {
+  kind = kind_of(from, to, failed_id)
+  if kind is not :home
+      and first_displaced(moved, kind, failed_id, ahead, satellites, margin) is some(site) {
     fail Refusal.displaces(site)
   }
 
@@ -95,6 +115,7 @@ fn judged_alone(dish: Dish, from: Satellite, to: Satellite, margin: Elevation) -
 // two backups also frees room, so there it's none if an earlier site gains a place.
 fn first_displaced(
   moved: Move,
+  kind: Kind,
   failed_id: Int,
   ahead: [Dish],
   satellites: [Satellite],
@@ -107,7 +128,7 @@ fn first_displaced(
       result,
       today,
       plan.make(ahead, moved.applied_to(satellites), failed_id, margin),
-      despite_gains: moved.from.id == failed_id,
+      kind,
     )
   }
 
@@ -120,13 +141,26 @@ fn first_displaced(
     had_place = today.outcome is :assigned(_)
     has_place = after[turn].outcome is :assigned(_)
     if had_place and not has_place { return today.site }
-    if has_place and not had_place and moved.from.id != failed_id { return none }
+    if has_place and not had_place and kind is :between_backups { return none }
   }
 
   none
 }
 
+// The satellites as they are after the move, which is what the second plan is made from.
 fn Move.applied_to(self, satellites: [Satellite]) -> List<Satellite> {
+  // The move's two satellites replace those with their ids, and the rest stay as they are.
+  claim result.size == satellites.size
+  claim every at, one in satellites {
+    if one.id == @from.id {
+      identical(result[at], @from)
+    } else if one.id == @to.id {
+      identical(result[at], @to)
+    } else {
+      identical(result[at], one)
+    }
+  }
+
   satellites.map(one => if one.id == @from.id {
     @from
   } else if one.id == @to.id {
@@ -144,6 +178,16 @@ spec fn is_carried_over(moved: Move, site: Site, from: Satellite, to: Satellite)
     and moved.to.spare_kbps == to.spare_kbps - site.needed_kbps
     and identical(moved.from, Satellite { ..from, spare_kbps: moved.from.spare_kbps })
     and identical(moved.to, Satellite { ..to, spare_kbps: moved.to.spare_kbps })
+}
+
+// The site's old satellite gains its bandwidth, the new one loses it, and nothing else differs.
+spec fn has_new_spares(after: [Satellite], today: [Satellite], site: Site, to_id: Int) -> Bool {
+  after.size == today.size and every at, one in today {
+    gain = if one.id == site.satellite_id { site.needed_kbps } else { 0 }
+    loss = if one.id == to_id { site.needed_kbps } else { 0 }
+    after[at].spare_kbps == one.spare_kbps + gain - loss
+      and after[at] == Satellite { ..one, spare_kbps: after[at].spare_kbps }
+  }
 }
 
 spec fn total_spare(satellites: [Satellite]) -> Int { satellites.sum(one => one.spare_kbps) }
@@ -172,18 +216,20 @@ spec fn only_loses_to_earlier(today: Plan, after: Plan) -> Bool {
   }
 }
 
-spec fn is_first_to_lose(site: Site, today: Plan, after: Plan, despite_gains: Bool) -> Bool {
+// No site ahead of it loses a place. Between backups, none ahead of it gains one either.
+spec fn is_first_to_lose(site: Site, today: Plan, after: Plan, kind: Kind) -> Bool {
   any turn, entry in today.sites {
     entry.site == site and loses_place(today, after, turn) and every earlier in 0..turn {
       not loses_place(today, after, earlier)
-        and (despite_gains or not gains_place(today, after, earlier))
+        and not (kind is :between_backups and gains_place(today, after, earlier))
     }
   }
 }
 
-spec fn is_verdict(displaced: Site?, today: Plan, after: Plan, despite_gains: Bool) -> Bool {
-  if displaced is some(site) { return is_first_to_lose(site, today, after, despite_gains) }
-  only_loses_to_earlier(today, after) and (not despite_gains or keeps_every_place(today, after))
+spec fn is_verdict(displaced: Site?, today: Plan, after: Plan, kind: Kind) -> Bool {
+  if displaced is some(site) { return is_first_to_lose(site, today, after, kind) }
+  only_loses_to_earlier(today, after)
+    and (kind is :between_backups or keeps_every_place(today, after))
 }
 
 spec fn first_refusal(dish: Dish, from: Satellite, to: Satellite, margin: Elevation) -> Refusal? {

@@ -64,7 +64,7 @@ fn load(caller: Reader, edit tx: Tx, site_id: Int, asked: Destination) -> Facts 
   failed_id = named_by("failed_id", asked.failed_satellite(from, satellites)).id
 
   // No other site has a say in a move home.
-  if to.id == failed_id {
+  if move.kind_of(from, to, failed_id) is :home {
     return Facts { mover, from, to, failed_id, ahead: [], satellites }
   }
 
