@@ -3,16 +3,17 @@ import error
 import json { Json }
 import server/db { Tx }
 import server/http
-import server/slots
 import server/verbs { Verbs }
 import ./access { Engineer, Reader, SignedInEngineer }
+import ./loading { DishRow }
 import ./move { Move, Refusal }
-import ./network { Satellite, Site }
-import ./plans { DishRow }
+import ./network { Satellite, Site, satellite_with_id }
+import ./queue
+import ./satellites { known_satellite }
 import ./sky { Elevation }
 
 pub fn add_routes(edit router: http.Router<access.Login>) {
-  router.with(plans.route_options, group => group.write("POST /sites/:id/move", move_site))
+  router.with(queue.route_options, group => group.write("POST /sites/:id/move", move_site))
 }
 
 // `failed_id` is only decoded once the site is found, since a 404 comes before its 400.
@@ -20,15 +21,15 @@ data Destination is Json { satellite_id: Int, margin: Elevation, failed_id: json
 
 fn Destination.failed_satellite(self, from: Satellite, satellites: [Satellite]) -> Satellite? {
   given = @failed_id else return from
-  with_id(satellites, try json.try_decode<Int>(given.text()))
+  satellite_with_id(satellites, try json.try_decode<Int>(given.text()))
 }
 
 // Judging a move takes plans, which can take longer than a transaction may stand idle. So it's
 // judged from a snapshot, and judged again if any of that has changed by the time it's saved.
 fn move_site(caller: SignedInEngineer, request: http.Request, id: Int, asked: Destination) -> Move {
-  in_turn(() => {
+  queue.for_move(() => {
     loop {
-      facts = db.snapshot(tx => load(caller.caller, edit tx, id, asked))
+      facts = db.snapshot(tx => load_facts(caller.caller, edit tx, id, asked))
       moved = request.compute(() => judge(facts, asked.margin))
       is_saved = db.transaction(tx => {
         engineer = access.admit_engineer(caller, edit tx)
@@ -38,12 +39,6 @@ fn move_site(caller: SignedInEngineer, request: http.Request, id: Int, asked: De
       if is_saved { return moved }
     }
   })
-}
-
-// Of two moves that were judged at once, one would have to start again. So they take turns.
-fn in_turn(make: fn() -> Move fails error.Error) -> Move {
-  slots.run_when_free("moves", () => 1, 30s, () => plans.in_turn(make))
-    else fail error.unavailable("Too many moves are being made. Try again soon.")
 }
 
 // All that a move is judged by.
@@ -56,12 +51,13 @@ data Facts {
   satellites: List<Satellite>,
 }
 
-fn load(caller: Reader, edit tx: Tx, site_id: Int, asked: Destination) -> Facts {
-  [mover] = plans.load_dishes(caller, edit tx, "site.id = {site_id}") else fail error.not_found()
-  satellites = plans.load_satellites(caller, edit tx)
-  from = with_id(satellites, mover.site.satellite_id) else panic("a site's satellite exists")
-  to = named_by("satellite_id", with_id(satellites, asked.satellite_id))
-  failed_id = named_by("failed_id", asked.failed_satellite(from, satellites)).id
+fn load_facts(caller: Reader, edit tx: Tx, site_id: Int, asked: Destination) -> Facts {
+  [mover] = loading.dishes(caller, edit tx, "site.id = {site_id}") else fail error.not_found()
+  satellites = loading.satellites(caller, edit tx)
+  from =
+    satellite_with_id(satellites, mover.site.satellite_id) else panic("a site's satellite exists")
+  to = known_satellite("satellite_id", satellite_with_id(satellites, asked.satellite_id))
+  failed_id = known_satellite("failed_id", asked.failed_satellite(from, satellites)).id
 
   // No other site has a say in a move home.
   if move.kind_of(from, to, failed_id) is :home {
@@ -69,18 +65,10 @@ fn load(caller: Reader, edit tx: Tx, site_id: Int, asked: Destination) -> Facts 
   }
 
   // The surveys are too large to copy. They're sorted so that two loads can be compared.
-  var ahead = plans.load_dishes(caller, edit tx, "site.satellite_id = {failed_id}")
+  var ahead = loading.dishes(caller, edit tx, "site.satellite_id = {failed_id}")
   ahead.retain(row => row.site.rank() < mover.site.rank())
   ahead.sort_by(row => row.site.rank())
   Facts { mover, from, to, failed_id, ahead, satellites }
-}
-
-fn named_by(field: Str, found: Satellite?) -> Satellite {
-  error.check_field(field, found, "isn't a satellite's id")
-}
-
-fn with_id(satellites: [Satellite], id: Int) -> Satellite? {
-  satellites.first_where(satellite => satellite.id == id)
 }
 
 fn judge(facts: Facts, margin: Elevation) -> Move {
@@ -112,7 +100,7 @@ fn save_if_unchanged(
   facts: Facts,
   moved: Move,
 ) -> Bool {
-  if load(engineer.reader, edit tx, moved.site.id, asked) != facts { return false }
+  if load_facts(engineer.reader, edit tx, moved.site.id, asked) != facts { return false }
 
   satellites = access.satellites_to_edit(engineer)
   tx.save(access.sites_to_edit(engineer), facts.mover.site, moved.site)

@@ -31,6 +31,10 @@ pub data Satellite is Json, Row {
 // How many whole Mbps can be added before `spare_kbps` would pass its limit.
 pub fn Satellite.mbps_to_limit(self) -> Int { (max_kbps - @spare_kbps) / kbps_per_mbps }
 
+pub fn satellite_with_id(satellites: [Satellite], id: Int) -> Satellite? {
+  satellites.first_where(satellite => satellite.id == id)
+}
+
 // In the order that capacity is given out.
 pub type Priority = critical | high | normal
 pub Priority is Json

@@ -1,3 +1,5 @@
+import json
+import sql
 import tasks
 import server/scenarios { set_peer, wait }
 import ./main { with_rows, with_server }

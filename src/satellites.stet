@@ -1,4 +1,4 @@
-// The routes by which engineers enter satellites.
+// The routes by which engineers enter satellites, and how other routes refuse an unknown one.
 import error
 import json { Json }
 import sql { Row }
@@ -75,4 +75,9 @@ fn remove_satellite(engineer: Engineer, edit tx: Tx, id: Int) {
   }
 
   tx.must_change("delete from {access.satellites_to_edit(engineer)} where id = {id}")
+}
+
+// `found` was looked up by the id in one of a request's fields. If it's none, the request gets 400.
+pub fn known_satellite<T>(field: Str, take found: T?) -> T {
+  error.check_field(field, found, "isn't a satellite's id")
 }

@@ -9,6 +9,7 @@ import server/row
 import server/verbs { Verbs }
 import ./access { Engineer, Reader }
 import ./network { Name, NeededKbps, Priority, Site }
+import ./satellites { known_satellite }
 
 // A plan holds all of its sites in memory.
 const max_sites = 2_000
@@ -39,7 +40,7 @@ data Details is Json, Row {
 // The foreign key would refuse it too, but without naming the field.
 fn check_satellite(engineer: Engineer, edit tx: Tx, id: Int) {
   found = tx.one<Int>("select id from {access.satellites(engineer.reader)} where id = {id}")
-  _ = error.check_field("satellite_id", found, "isn't a satellite's id")
+  _ = known_satellite("satellite_id", found)
 }
 
 fn add_site(engineer: Engineer, edit tx: Tx, new: Details) -> Created<Site> {
