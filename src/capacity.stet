@@ -139,7 +139,7 @@ fn Budget.ways_in(self, places: [Int?], kbps: Int) -> (List<List<Int?>?>, Int) {
   (ways, effort + checks * places.size * effort_to_check)
 }
 
-// Moves could open up room for a site that was turned away when its own search missed a tight fit.
+// Moves could open up room for a site that was turned away when its own search missed a fit.
 // They're refused, since that site could only have the room by taking it back from others.
 fn Budget.passes_over_none(self, places: [Int?]) -> Bool {
   proved require @is_layout(places, @demands.size)

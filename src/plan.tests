@@ -90,7 +90,7 @@ fn answers(plan: Plan) -> List<Text> {
 // The ids of the sites on the lists visit, part, mast and capacity.
 fn listed(plan: Plan) -> List<List<Int>> {
   lists = work.lists(plan)
-  [lists.visit, lists.part, lists.mast, lists.capacity].map(jobs => jobs.map(job => job.site.id))
+  [lists.visit, lists.part, lists.mast, lists.capacity].map(list => list.map(item => item.site.id))
 }
 
 test "a part alone will do if a site ahead could move aside, down to the last kbps" {
@@ -298,8 +298,9 @@ test "capacity is listed exactly when there's no fit, for many sites of one size
   }
 }
 
-// It also tries every way, but sites of a few sizes often leave the same room, which is tried once.
-fn leaves_some_room(tenants: [Tenant], spare: [Int]) -> Bool {
+// Answers as `fits_some_way` does, but sooner. Sites of a few sizes often leave the same room, and
+// that's only tried once.
+fn fits_with_few_sizes(tenants: [Tenant], spare: [Int]) -> Bool {
   var dead_ends = Set<(Int, List<Int>)>()
   fits_avoiding(tenants, spare, edit dead_ends)
 }
@@ -335,7 +336,7 @@ test "capacity is listed exactly when there's no fit, for 30 sites of two sizes 
   })
 
   offers = List.filled_by(spare.size, at => (offered_bands[at], Kbps(spare[at])))
-  expect_exact(dishes, in_the_north(offers), leaves_some_room)
+  expect_exact(dishes, in_the_north(offers), fits_with_few_sizes)
 }
 
 // ## Later sites
@@ -349,7 +350,7 @@ fn are_assigned(dishes: [Dish], alternatives: [Satellite]) -> List<Bool> {
   make(dishes, alternatives, failed_id, 5).sites.map(entry => entry.outcome is :assigned(_))
 }
 
-// The search's steps were once shared among all sites, so the last clinic lost its room to stores.
+// If the search's steps were shared among all sites, the last clinic would lose its room to stores.
 test "critical sites that only just fit still do when many normal ones are added" {
   sizes: List<NeededKbps> = [24, 49, 23, 26, 44, 23, 30, 20, 30, 14, 37, 21]
   clinics = List.filled_by(sizes.size, id => dish(id, sizes[id], :critical))
@@ -456,9 +457,9 @@ test "later sites make no difference to any site's prospects" {
   }
 }
 
-// The claims would let a weaker search turn more sites away, or list more capacity. The figures are
-// those of the search that the owner was content with, whose prospects weren't yet promises.
-test "as many sites are served as before, and as few prospects list capacity" {
+// The claims would let a weaker search turn more sites away, or list more capacity. These figures
+// are what the owner was content with on these very islands, and aren't the best that's possible.
+test "100 drawn islands have at least 3,388 sites served, and at most 2,118 prospects with capacity" {
   set_time_limit(120s)
   var rng = random.new(6), served = 0, with_capacity = 0
   for _ in 0..100 {

@@ -86,7 +86,7 @@ test "however soon the effort runs out, no job is left at a site that stays wher
   expect not Trial.of(market, order).has_idle_jobs(market)
 }
 
-test "with plenty on offer, every site within reach is served, though the planner misses tight fits" {
+test "with plenty on offer, every site within reach is served, though the planner misses some fits" {
   set_time_limit(120s)
   var rng = random.new(7)
   market = draw_market(edit rng, 400, 30, 1000)

@@ -146,7 +146,7 @@ test "a school that's told a mast will do gets one" {
 }
 
 // ## Against trying every upgrade
-// This model follows the ticket's words, and calls none of the code that it checks.
+// This model follows README.md's rules for upgrades, and calls none of the code that it checks.
 
 const bands_in_order: List<Band> = [:l, :s, :c, :x, :ku, :ka]
 
