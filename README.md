@@ -1,16 +1,30 @@
 # Backup satellites for villages
 
-An HTTP service on Postgres that plans for the day an island's main satellite fails. Installers record each dish's bands and horizon, and engineers enter satellites and say what each site needs. The plan gives every affected site another satellite or a reason, with priority sites first, and an upgrade prices what to build and buy to serve more of them. A move sends one site to its new satellite. NOTES.md has the open questions and the finer rules.
+This service helps an island's internet operator plan for the day that its main satellite fails. It's an HTTP server that keeps its data in Postgres.
+
+Installers record each village dish's radio bands and horizon. Engineers enter the satellites, and say how much bandwidth each site needs. The service then works out which satellite each dish could turn to, with priority sites first, and lists the sites that need a visit, a new part, a taller mast or more capacity. It can also price that work, and record each dish's move.
+
+## The words that it uses
+
+- A **site** is one dish, with a priority, the bandwidth that it needs, and the satellite that it uses now. Its **survey** has its bands and its horizon.
+- The **margin** is how many degrees a satellite has to be above a site's horizon. Each request states it.
+- The **affected** sites are those that use the failed satellite.
+- An **alternative** is any satellite but the failed one that's at least as high as the margin.
+- A **plan** gives each affected site an alternative, or a reason why it has none. It takes the sites in order of priority, and then in the order that they were entered, which is that of their ids.
+- The **sites ahead** of a site are the affected ones that come before it in that order.
+- A **prospect** says what an unassigned site would need in order to use one alternative.
+- An **upgrade** is a priced list of the parts, masts and capacity that would serve more sites.
+- A **move** records that one site has gone to another satellite.
 
 ## Running it
 
-Postgres 14 or later has to be installed.
+You need Stet and Postgres 14 or later, and the example needs curl 7.82 or later. This starts the server at http://127.0.0.1:8080, on a development database, and waits until it's ready:
 
     export ADMIN_TOKEN=$(openssl rand -hex 16)
-    stet run        # serves http://127.0.0.1:8080, on a development database
-    stet release    # writes a release to out/, which uses the Postgres in DATABASE_URL
+    stet run &
+    until curl -sf -o /dev/null 127.0.0.1:8080/healthz; do sleep 1; done
 
-`HOST` and `PORT` say where it listens, and `HOSTS` lists the names that it answers to. In another shell with the same token:
+In the same shell, enter two satellites and a clinic, and ask what would happen if Main failed. The ids are those that an empty database gives.
 
     api() { curl -s -H "Authorization: Bearer $ADMIN_TOKEN" "127.0.0.1:8080$@"; echo; }
     api /satellites --json '{"name": "Main", "bands": ["ku"], "azimuth": 80, "elevation": 60, "spare_kbps": 0}'
@@ -26,18 +40,28 @@ The ridge to the north leaves 2.5 degrees. So the clinic's `outcome` in those tw
     {"status":"assigned","satellite_id":2,"bands":["ku"]}
     {"status":"unassigned","needs":["mast"],"prospects":[{"satellite_id":2,"needs":["mast"],"short_by":2.50}]}
 
-To price the work:
+This asks what it would cost to serve the clinic with a margin of 5:
 
     api /satellites/1/upgrade --json '{"margin": 5, "cover": "normal", "part_cost": 300,
       "mast_cost": 1000, "max_short_by": 10, "offers": [{"satellite_id": 2, "price": 400, "max_mbps": 10}]}'
 
-That lists one job, a mast at the clinic that gains 2.50 degrees, for 1000. Or, to move the clinic as it stands:
+That lists one job, a mast at the clinic that gains 2.50 degrees, for 1000. If a margin of 2 will do, the clinic can move to North as it stands:
 
     api /sites/1/move --json '{"satellite_id": 2, "margin": 2, "failed_id": 1}'
 
+That leaves North with 3,000 kbps spare, and Main with 2,000. Stop the server with `kill $!`.
+
+For real use, `stet release` writes a release to out/, which uses the Postgres that `DATABASE_URL` names. `HOST` and `PORT` say where the server listens, and `HOSTS` lists the names that it answers to.
+
+## Quotas
+
+The service holds up to 2,000 sites and 50 satellites, and one more gets 409 `over_quota`. A survey has up to 720 arcs, a name has up to 100 characters, and a bandwidth is at most 1,000,000,000 kbps.
+
+At those quotas, a plan or a move was measured at 1 to 3 seconds, and an upgrade at 2 to 13. On islands that were made to draw the search out, a plan took up to 6 seconds, a move 14 and an upgrade 20. The server used about 400 MB, or 560 MB with two upgrades at once.
+
 ## Routes
 
-Each takes a bearer token, apart from `GET /healthz`. An engineer may do all that an installer may, and an admin anything.
+Each route takes a bearer token, apart from `GET /healthz`. An engineer may do all that an installer may, and an admin anything.
 
 | Route | Who | What |
 |-|-|-|
@@ -58,13 +82,22 @@ Each takes a bearer token, apart from `GET /healthz`. An engineer may do all tha
 - Bands are `l`, `s`, `c`, `x`, `ku` and `ka`. Priorities are `critical`, `high` and `normal`.
 - Angles are degrees, with up to two decimal places. Azimuths run from 0 to 360, clockwise from true north, and elevations from 0 to 90.
 - A horizon is a list of arcs, each running clockwise from `from` to `to`. Record open sky too, with an elevation of 0, since a direction that's left out takes a visit.
-- An unassigned site has `prospects`, which say what it would need for each alternative, easiest first. Its own `needs` are the first one's.
+- Adding a site, a satellite or an account with a name that's in use gets 409 `name_taken`. Renaming a site or a satellite to such a name gets 409 too, but without that code.
+- **Setting `spare_kbps` overwrites the effect of any move that was made since you read the figure.** So enter a purchase while nobody is moving sites.
+
+NOTES.md has the finer rules.
+
+## Plans
+
+- A plan is made from the data as it stands. It isn't saved, and it reserves nothing.
+- **A satellite that's down is still an alternative in another satellite's plan,** since nothing records which have failed. Once sites have left Main, a backup's plan may send them back to it.
+- An unassigned site has `prospects`, one for each alternative, with the easiest first. Its own `needs` are the first one's.
 - A prospect lists `capacity` if the site wouldn't fit on that satellite beside the assigned sites ahead of it, even with those moved among the satellites that work for them. Later sites don't count.
 - A prospect that doesn't list `capacity` is a promise. Do its work and change nothing else, and the next plan assigns the site.
 
 ## The search's limits
 
-A site's outcome and prospects are exact if any of these holds. That's what "within the search's limits" means.
+Finding room for a site can mean moving the sites ahead among the alternatives, and there may be too many ways to try them all. A site's outcome and prospects are exact if any of these holds. That's what "within the search's limits" means.
 - It and the sites ahead all need the same bandwidth.
 - It's among a plan's first 10 sites, on up to 4 alternatives.
 - It's among the first 30, on up to 4 alternatives, and it and the sites ahead need at most two different bandwidths.
@@ -83,6 +116,8 @@ A miss never overloads a satellite, or breaks a prospect's promise.
 
 A request needs `satellite_id`, which needn't be the one that the plan shows, and `margin`. It should also have `failed_id`, the satellite that failed, which only affects `priority`. The site's `needed_kbps` comes off that satellite's `spare_kbps`, and is added to the old one's. The answer has `site`, `from` and `to`, as they are afterwards. `PATCH` and `DELETE` of a site are for correcting records, and change no satellite.
 
+**A move gives back what the site needs now, and not what it took.** If you raise a moved site's `needed_kbps` and move it again, the satellite that it leaves gets room that it never had. Correct that satellite's `spare_kbps` too.
+
 An unknown site gets 404, and then a bad or unknown `failed_id` gets 400. A move that isn't allowed changes nothing, and gets 409 with the first `code` that applies:
 
 | Code | Why |
@@ -94,9 +129,9 @@ An unknown site gets 404, and then a bad or unknown `failed_id` gets 400. A move
 | `over_limit` | The old satellite's `spare_kbps` would pass 1,000,000,000 |
 | `priority` | A site ahead would lose its place, as follows. The message gives its id |
 
-`priority` is judged by the failed satellite's plan alone, at that margin, before and after the move. Only its sites that are ahead of the moving one count, by priority and then id.
+`priority` is judged by the failed satellite's plan alone, at that margin, before and after the move. Only the sites ahead of the moving one count. There are three kinds of move:
 - A move off the failed satellite gets it if any of them loses its place.
-- A move between two others gets it if the first of them to gain or lose a place loses it.
+- A move between backups, which are any two other satellites, gets it if the first of them to gain or lose a place loses it.
 - A move onto the failed satellite is a move home, and never gets it.
 
 **Without `failed_id`, the satellite that's being left is taken to have failed,** which is only right for a site's first move. A move between two backups can then take the room that a clinic on the failed satellite needs, and a move home can be refused because of a site on the backup.
@@ -128,16 +163,16 @@ An upgrade may do one job at each wanted site, and buy whole Mbps, of 1,000 kbps
 | `displaced` | The sites that are assigned today, and aren't in `plan` |
 
 - Priority comes before money. In the plan's order, each wanted site is served if any upgrade serves it together with the served sites ahead. Of the upgrades that serve those sites, the answer is the cheapest, and then the one with fewest jobs. The same data and request give the same answer.
-- That's exact for up to 10 wanted sites on up to 4 alternatives. Beyond that it may miss a tight fit or a saving, but islands of 80 sites usually cost within 5% of the least.
+- That's exact for up to 10 wanted sites on up to 4 alternatives. Beyond that it may miss a fit or a saving, but islands of 80 sites usually cost within 5% of the least.
 - At any size, each job's site ends up assigned. In a plan of the wanted sites alone, it's on a satellite that it couldn't use before. An upgrade lists nothing unless it gains a wanted site, and loses none ahead of that one.
 - The search also drops each job or Mbps that the plan can do without, but its work is limited, and with hundreds of sites it may not get to them all. Where plans are slowest, it may give up on jobs at sites that already have a satellite that works, or list nothing.
 - **A real survey that differs from the listed work may give another plan.** That includes a taller mast, or another band.
 
 ## What's proved, and what's tested
 
-An alternative is any satellite but the failed one that's at least as high as the margin. The sites ahead of a site are those before it in the plan.
+`stet prove --thorough` checks the proofs, and `stet test --thorough --scripts` runs the tests.
 
-Proved of the planner, for any sites, surveys, satellites and margin that it's given:
+These are proved of the planner, for any sites, surveys, satellites and margin that it's given:
 - An assigned satellite isn't the failed one, shares a band with the dish, and clears the recorded horizon by the margin, including arcs that span north.
 - No satellite is assigned more than its spare capacity, and the totals that are shown are true.
 - Every affected site appears exactly once, with an assignment or at least one need.
@@ -152,7 +187,7 @@ Proved of the planner, for any sites, surveys, satellites and margin that it's g
 
 It isn't proved that rearranging the sites ahead wouldn't make room. Beyond the search's limits it sometimes would, so a priority site that could fit may be turned away while a later one is assigned.
 
-Proved of an upgrade, at any size:
+These are proved of an upgrade, at any size:
 - Its `plan` is the planner's for the surveys and satellites with exactly its jobs and purchases applied, so all of the above holds of it. That counts on no site having two jobs, which is only tested.
 - Each job is at a wanted site, for an alternative whose direction the site has recorded. It's just the part, mast or both that are needed, within `max_short_by` and at the stated prices, and the satellite works afterwards. That it's needed and within reach is checked on every call, and the request fails if not.
 - Each purchase is on a different alternative, at the offer's price. That it's within the offer and the limit on `spare_kbps` is checked in the same way.
@@ -161,28 +196,28 @@ Proved of an upgrade, at any size:
 
 An upgrade that listed nothing would meet all of those, so how good it is is only tested.
 
-Proved of a move, at any size:
+These are proved of a move, at any size:
 - Its answer has the site on the new satellite, with exactly its bandwidth taken from that one's spare capacity and added to the old one's, and nothing else changed. So the satellites' total stays the same.
 - The new satellite shares a band with the dish, and clears the recorded horizon by the margin.
 - Of the codes up to `over_limit`, it gets the first that applies. If none does, it's either made or gets `priority`.
 - A move home never gets `priority`.
-- Any other then gets it exactly when the rules under Moves say so, and names the first site to lose its place. Only comparing the two plans is proved. Reading `failed_id`, picking out the sites ahead, and giving the second plan the new spare capacities are only tested.
+- Any other then gets it exactly when the rules under Moves say so, and names the first site to lose its place. That covers telling the kinds of move apart, giving the second plan the new spare capacities, and comparing the two plans. Reading `failed_id` and picking out the sites ahead are only tested.
 
 Nothing is proved about the sites after the one that moves, or about a site ahead that the plan has missed.
 
 All of those proofs start from the rows once they're loaded, and stop before the JSON. They're about an answer that's returned, and don't rule out a panic or a timeout, which fails the request.
 
-Proved of the server: every route but `GET /healthz` is set up to require a token.
+Of the server, it's proved that every route but `GET /healthz` is set up to require a token.
 
-Only tested:
-- That the search for room misses nothing within its limits, for assignments and for prospects. It's compared with trying every way for 10 sites of any bandwidths and 30 of two, and with exact models on large islands of one bandwidth. What it proposes is checked on every call, so the rules above hold regardless.
-- That it finds the room that one or two moves would make, against trying every pair of moves on islands of 200 sites.
-- That the search misses little beyond its limits. On drawn islands it has to serve a set number of sites, and list capacity for no more than a set number of prospects.
-- That an upgrade serves the right sites at the least cost within its limit, against trying every way. At 80 sites on 3 alternatives, its cost is compared with the exact least for the sites that it serves.
-- That sites that aren't wanted have no say in an upgrade, that a job's site ends up on a satellite that it couldn't use before, the order of the lists, and `dark` and `displaced`.
-- Saving and loading the data, and the JSON. After random changes through the routes, the server's plans, lists and upgrades have to equal those made from a copy of what was entered.
-- That a move is saved whole or not at all, and only once, through races, crashes and lost replies. Random moves through the route have to match making them by hand, and on small islands a plan's moves are made in random orders. However stores move about in an outage, its clinics have to get a place, and every site has to get home.
-- Checking a token, that one changes nothing once it's replaced or its account is closed, that only `ADMIN_TOKEN` signs in as account 1, listing and closing accounts, what each role may do, requests that race, and the queue for plans.
-- Size. At the quotas (2,000 sites, 720 arcs each and 50 satellites) a script works the main rules out again from the built server's replies. There a plan was measured at 1 to 3 seconds, and the server at about 400 MB. Another script times plans on islands that are made to draw the search out, and the slowest took 3 to 6 seconds. An upgrade at the quotas took 2 to 13 seconds, and the server 560 MB with two at once. A script enters one and compares the plans. On the slowest islands one took 20 seconds, in slow/crowded_upgrades.py, which the gate doesn't run. A move at the quotas took 1 to 3 seconds, and up to 14 on the slowest islands, since it may make two plans.
+These are only tested:
+- The search for room misses nothing within its limits, for assignments and for prospects. It's compared with trying every way for 10 sites of any bandwidths and 30 of two, and with exact models on large islands of one bandwidth. What it proposes is checked on every call, so the rules above hold regardless.
+- It finds the room that one or two moves would make. It's compared with trying every pair of moves on islands of 200 sites.
+- It misses little beyond its limits. On drawn islands it has to serve a set number of sites, and list capacity for no more than a set number of prospects.
+- An upgrade serves the right sites at the least cost within its limit, where it's compared with trying every way. At 80 sites on 3 alternatives, its cost is compared with the exact least for the sites that it serves.
+- Sites that aren't wanted have no say in an upgrade, and a job's site ends up on a satellite that it couldn't use before. An upgrade's lists are in order, and `dark` and `displaced` have the right sites.
+- The data is saved, loaded and sent as JSON correctly. After random changes through the routes, the server's plans, lists and upgrades have to equal those made from a copy of what was entered.
+- A move is saved whole or not at all, and only once, through races, crashes and lost replies. Random moves through the route have to match making them by hand, and on small islands a plan's moves are made in random orders. However stores move about in an outage, its clinics have to get a place, and every site has to get home.
+- Tokens are checked, and one changes nothing once it's replaced or its account is closed. Only `ADMIN_TOKEN` signs in as account 1, and each role does only what it may. Tests also cover listing and closing accounts, requests that race, and the queue for plans.
+- The service works at its quotas. The scripts in test/ work the main rules out again from the built server's replies, enter an upgrade and compare the plans, make moves, and time the slowest plans. slow/crowded_upgrades.py times the slowest upgrades, and has to be run by hand.
 
 Ranges, unique names and references are checked at run time, as data comes in.
