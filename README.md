@@ -7,7 +7,7 @@ Installers record each village dish's radio bands and horizon. Engineers enter t
 ## The words that it uses
 
 - A **site** is one dish, with a priority, the bandwidth that it needs, and the satellite that it uses now. Its **survey** has its bands and its horizon.
-- The **margin** is how many degrees a satellite has to be above a site's horizon. Each request states it.
+- The **margin** is how many degrees a satellite has to be above a site's horizon. There's no default, so each request for a plan, an upgrade or a move states it.
 - The **affected** sites are those that use the failed satellite.
 - An **alternative** is any satellite but the failed one that's at least as high as the margin.
 - A **plan** gives each affected site an alternative, or a reason why it has none. It takes the sites in order of priority, and then in the order that they were entered, which is that of their ids.

@@ -2,11 +2,10 @@
 // room that another could use. It's only advice, since capacity.stet checks each proposal. Here,
 // sites and satellites are known by their positions in the lists that are passed in.
 //
-// There are four searches, each in its own section. One only runs if nothing usable is found
-// sooner.
+// There are four searches, each in its own section. They're tried in this order:
 //  1. Moving sites aside runs at any size, and is exact if all sites need the same bandwidth.
 //  2. Trying every way runs at any size, and is exact unless it runs out of steps.
-//  3. Dividing between two sizes runs if 2 ran out of steps, on a small layout of at most two sizes.
+//  3. Dividing between two sizes runs if 2 ran out of steps, on a small layout of 1 or 2 sizes.
 //  4. Trying one or two moves runs on a layout of moderate size, and only in `make_ways`.
 //
 // At a site's turn, capacity.stet's `take_turn` calls `propose`, which runs 1 to 3 by `Layout.add`.
